@@ -1,0 +1,13 @@
+# Notes
+
+## Open questions
+- SPEC.md doesn't say what lies above the first row. Here nothing does: a first row never copies, and a printer with no row refuses a copy. A blank row above would save a byte or so on each receipt, but a stream would then print wrongly after any other, so a logo couldn't be packed once and sent many times.
+- SPEC.md doesn't say what a printer does after a refusal. Here it keeps the whole rows that came before, prints nothing of the bad row or what follows it, and forgets its previous row.
+
+## Rules that must always hold
+1. The printer ends up with exactly the dots that the till gave the packer.
+2. No row could have been sent in fewer bytes, given the row above it.
+3. A packet that's cut short, or that runs past the row's end, is refused, and no part of its row is printed.
+4. No bytes on the line can crash the printer, and it accepts every stream that follows the format.
+5. The time that the printer reports is what the line takes to carry every byte that was sent.
+6. A hundred thousand rows, each a few hundred dots wide, pack in seconds.
