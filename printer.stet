@@ -5,6 +5,12 @@ must only panic explicitly
 
 import ./packet { Header, RowSize }
 
+// The line sends a start bit, eight data bits and a stop bit (8N1).
+const bits_per_byte = 10
+
+// The line's speed, in bits a second.
+pub type Baud = u32 where it >= 1
+
 pub type Reason = cut_short | past_row_end | row_unfinished | no_row_above
 
 // `offset` is where the bad packet starts in the stream, or where the missing one should have.
@@ -25,15 +31,31 @@ pub type Printer {
   // Each row is decoded on top of the one before, so a copy packet has nothing to move.
   row: List<u8>,
   has_row: Bool = false,
+  baud: Baud,
+  pub readonly bytes_received: Size = 0,
 } where row.size >= 1
 
-pub fn Printer.new(row_size: RowSize) -> Printer { Printer { row: List.filled(row_size, u8(0)) } }
+pub fn Printer.new(row_size: RowSize, baud: Baud = 9600) -> Printer {
+  Printer { row: List.filled(row_size, u8(0)), baud }
+}
+
+// How long the line has taken to carry every byte so far, including those of a refused stream.
+pub fn Printer.time_on_line(self) -> Duration { time_to_send(@bytes_received, @baud) }
+
+// How long a line takes to carry this many bytes, rounded up to a microsecond.
+pub fn time_to_send(bytes: Size, baud: Baud) -> Duration {
+  // Whole seconds are taken out first, since the bits times a million could overflow.
+  bits = bytes * bits_per_byte
+  Duration.from_seconds(bits / baud) + 1us * (bits % baud * 1_000_000).ceil_div(baud)
+}
 
 // Decodes a stream of whole rows, and appends their dots to `paper`. The first row may copy from
 // the last row of the previous call.
 //
 // If a packet is refused, the rows before its own have been printed, and nothing else has.
 pub fn Printer.print(edit self, stream: [u8], edit paper: List<u8>) fails Refused {
+  @bytes_received += stream.size
+
   var offset: Size = 0
   while offset < stream.size {
     // A refusal leaves the printer with no row. Otherwise a till that carried on would have its

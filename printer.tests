@@ -70,3 +70,27 @@ test message {
   :row_unfinished => "the stream ends at byte 7, in the middle of a row"
   :no_row_above   => "the packet at byte 7 copies from above, but there's no row there"
 }
+
+test time_to_send {
+  0, 9600                   => 0s
+  1, 9600                   => 1042us
+  960, 9600                 => 1s
+  961, 9600                 => 1_001_042us
+  11_520, 115_200           => 1s
+  1, 1                      => 10s
+  1, 4_294_967_295          => 1us
+  960_000_000_000_000, 9600 => 1_000_000_000_000s
+}
+
+test "rounding doesn't build up over many calls" {
+  var printer = Printer(1), paper = List<u8>()
+  for _ in 0..480 { printer.print([0x80, 1], edit paper) }
+  expect printer.bytes_received == 960
+  expect printer.time_on_line() == 1s
+}
+
+test "a refused stream has still taken its time on the line" {
+  var printer = Printer(1, baud: 100), paper = List<u8>()
+  expect printer.print([0x80, 1, 0x05, 0, 0], edit paper) fails Refused { .. }
+  expect printer.time_on_line() == 500ms
+}

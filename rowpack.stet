@@ -3,11 +3,34 @@
 
 pub module
 
+import ./packer
 import ./packet
 import ./printer
 
 pub type RowSize = packet.RowSize
 
+pub type Packer = packer.Packer
+pub type PartialRow = packer.PartialRow
+
 pub type Printer = printer.Printer
 pub type Refused = printer.Refused
 pub type Reason = printer.Reason
+pub type Baud = printer.Baud
+
+// Packs a picture whose rows lie end to end in `dots`. The stream doesn't depend on what was
+// printed before it, so it can be kept and sent again, or joined to another.
+pub fn pack(dots: [u8], row_size: RowSize) -> List<u8> fails PartialRow {
+  var stream = List<u8>(), rows = Packer.new(row_size)
+  rows.pack(dots, edit stream)
+  stream
+}
+
+// Returns the dots that a new printer would print for this stream.
+pub fn unpack(stream: [u8], row_size: RowSize) -> List<u8> fails Refused {
+  var paper = List<u8>(), device = Printer.new(row_size)
+  device.print(stream, edit paper)
+  paper
+}
+
+// How long a line takes to carry this many bytes, at ten bits each, rounded up to a microsecond.
+pub fn time_to_send(bytes: Size, baud: Baud) -> Duration { printer.time_to_send(bytes, baud) }
