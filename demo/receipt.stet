@@ -1,0 +1,63 @@
+// Made-up receipts.
+
+import random
+import ./bar_code
+import ./lettering { add_line }
+import ./logo
+import ./picture { Picture }
+
+const body_scale = 2
+
+data Item { name: Str, cents: Int }
+
+const menu = [
+  Item { name: "ESPRESSO", cents: 240 },
+  Item { name: "FLAT WHITE", cents: 360 },
+  Item { name: "JASMINE TEA", cents: 295 },
+  Item { name: "CARDAMOM BUN", cents: 385 },
+  Item { name: "LEMON DRIZZLE CAKE", cents: 420 },
+  Item { name: "LEEK AND POTATO SOUP", cents: 650 },
+  Item { name: "QUICHE OF THE DAY", cents: 775 },
+  Item { name: "HOUSE BEANS 250G", cents: 1150 },
+]
+
+// The top of every receipt.
+pub fn heading() -> Picture {
+  var paper = Picture {}
+  paper.feed(16)
+  logo.add(edit paper)
+  paper.feed(12)
+  add_line(edit paper, "THE SLOW DRIP", 4)
+  add_line(edit paper, "96 BAUD STREET", body_scale)
+  paper
+}
+
+// The rest of a receipt. The same seed always gives the same sale.
+pub fn sale(seed: Int) -> Picture {
+  var rng = random.new(seed), paper = Picture {}, total = 0
+  add_rule(edit paper)
+  for item in rng.sample(menu, 3 + rng.below(5)) {
+    quantity = 1 + rng.below(3)
+    add_amount(edit paper, "{quantity} {item.name}", quantity * item.cents, body_scale)
+    total += quantity * item.cents
+  }
+
+  add_rule(edit paper)
+  add_amount(edit paper, "TOTAL", total, 3)
+  paper.feed(16)
+  bar_code.add(edit paper, rng.below(1_000_000_000_000))
+  paper.feed(8)
+  add_line(edit paper, "THANK YOU FOR WAITING", body_scale)
+  paper.feed(24)
+  paper
+}
+
+fn add_rule(edit paper: Picture) {
+  add_line(edit paper, "-".repeat(lettering.columns(body_scale) - 2), body_scale)
+}
+
+// Adds a line with a label at the left and an amount at the right, and a column spare at each side.
+fn add_amount(edit paper: Picture, label: Str, cents: Int, scale: Int) {
+  amount = "{cents / 100}.{(cents % 100).zero_pad(2)}"
+  add_line(edit paper, label.pad_end(lettering.columns(scale) - 2 - amount.size) + amount, scale)
+}
