@@ -1,0 +1,41 @@
+// Sends a made-up receipt to the simulated printer, and says how much waiting the packing saved.
+// Given a file's name, it also saves what the printer printed there, as a PBM picture.
+
+import io
+import rowpack { Printer }
+import ./picture { Picture, row_size }
+import ./receipt
+
+const baud = 9600
+
+fn main() -> u8 {
+  args = Env.args()
+  if args.size > 1 {
+    Log.line("usage: demo [PICTURE.pbm]")
+    return 2
+  }
+
+  // The heading never changes, so a till could pack it once and keep the stream.
+  heading = receipt.heading()
+  sale = receipt.sale(1)
+  heading_stream = rowpack.pack(heading.dots, row_size)
+  sale_stream = rowpack.pack(sale.dots, row_size)
+
+  var printer = Printer.new(row_size, baud), paper = Picture {}
+  printer.print(heading_stream, edit paper.dots)
+  printer.print(sale_stream, edit paper.dots)
+  if paper.dots != heading.dots + sale.dots { panic("the printer got the wrong dots") }
+
+  Console.print("Printed {paper.height()} rows of {picture.width} dots at {baud} baud.")
+  report("unpacked", paper.dots.size, rowpack.time_to_send(paper.dots.size, baud))
+  report("packed", printer.bytes_received, printer.time_on_line())
+  if args is [path] { io.save("{path}", paper.to_pbm()) }
+  0
+}
+
+fn report(label: Str, bytes: Size, time: Duration) {
+  seconds = time.float_seconds().to_fixed(1)
+  Console.print(
+    "{label.pad_end(8)} {bytes.with_commas().pad_start(7)} bytes {seconds.pad_start(5)} s"
+  )
+}
