@@ -39,8 +39,12 @@ pub fn Packer.pack(edit self, dots: [u8], edit stream: List<u8>) fails PartialRo
   for start in 0..dots.size by @row_size {
     row = dots[start..start + @row_size]
     above = if start == 0 { @above[..] } else { dots[start - @row_size..start] }
-    choose_headers(row, above, edit @headers, edit @costs)
-    write_packets(row, @headers, edit stream)
+    if row == above {
+      write_copy(row.size, edit stream)
+    } else {
+      choose_headers(row, above, edit @headers, edit @costs)
+      write_packets(row, @headers, edit stream)
+    }
   }
 
   @above.clear()
@@ -100,5 +104,13 @@ fn write_packets(row: [u8], headers: [u8], edit stream: List<u8>) {
     stream.push(headers[at])
     stream.extend(row[at..at + header.payload_size()])
     at += header.count
+  }
+}
+
+// Most of a receipt's rows are the same as the one above. They need no search, since a copy is both
+// the cheapest packet and the longest.
+fn write_copy(row_size: Size, edit stream: List<u8>) {
+  for at in 0..row_size by Kind.above.max_count {
+    stream.push(Header { kind: :above, count: min(row_size - at, Kind.above.max_count) }.byte())
   }
 }
