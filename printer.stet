@@ -3,6 +3,7 @@
 // The stream comes from outside, so every index and sum here has to be proved safe.
 must only panic explicitly
 
+import ./meaning { all_dots, is_line_time, is_valid, row_dots, row_end }
 import ./packet { Header, RowSize }
 
 // The line sends a start bit, eight data bits and a stop bit (8N1).
@@ -36,14 +37,23 @@ pub type Printer {
 } where row.size >= 1
 
 pub fn Printer.new(row_size: RowSize, baud: Baud = 9600) -> Printer {
+  claim result.row.size == row_size and not result.has_row
+  claim result.baud == baud and result.bytes_received == 0
+
   Printer { row: List.filled(row_size, u8(0)), baud }
 }
 
 // How long the line has taken to carry every byte so far, including those of a refused stream.
-pub fn Printer.time_on_line(self) -> Duration { time_to_send(@bytes_received, @baud) }
+pub fn Printer.time_on_line(self) -> Duration {
+  claim is_line_time(result, @bytes_received, @baud)
+
+  time_to_send(@bytes_received, @baud)
+}
 
 // How long a line takes to carry this many bytes, rounded up to a microsecond.
 pub fn time_to_send(bytes: Size, baud: Baud) -> Duration {
+  claim is_line_time(result, bytes, baud)
+
   // Whole seconds are taken out first, since the bits times a million could overflow.
   bits = bytes * bits_per_byte
   Duration.from_seconds(bits / baud) + 1us * (bits % baud * 1_000_000).ceil_div(baud)
@@ -54,10 +64,32 @@ pub fn time_to_send(bytes: Size, baud: Baud) -> Duration {
 //
 // If a packet is refused, the rows before its own have been printed, and nothing else has.
 pub fn Printer.print(edit self, stream: [u8], edit paper: List<u8>) fails Refused {
-  @bytes_received += stream.size
+  claim terminates
+  claim never panics except [count_is_full]
+  claim fails == not is_valid(stream, 0, old @row.size, old @has_row)
+  claim paper == old paper + all_dots(stream, 0, old @row, old @has_row)
+
+  // Whatever arrives, no part of a row is printed, and a short stream can't use up much paper.
+  claim (paper.size - old paper.size) % @row.size == 0
+  claim paper.size - old paper.size <= 128 * stream.size
+
+  // The next call starts from the last row that was printed, or from none after a refusal.
+  claim @row.size == old @row.size
+  claim if stream.is_empty() { @row == old @row and @has_row == old @has_row }
+  claim if not stream.is_empty() { @has_row == succeeds }
+  claim if not stream.is_empty() and succeeds { paper.ends_with(@row) }
+
+  claim @bytes_received == old @bytes_received + stream.size and @baud == old @baud
+
+  @bytes_received = Size.of(@bytes_received + stream.size) else count_is_full()
 
   var offset: Size = 0
   while offset < stream.size {
+    invariant is_valid(stream, offset, @row.size, @has_row)
+      == is_valid(stream, 0, old @row.size, old @has_row)
+    invariant paper + all_dots(stream, offset, @row, @has_row)
+      == old paper + all_dots(stream, 0, old @row, old @has_row)
+
     // A refusal leaves the printer with no row. Otherwise a till that carried on would have its
     // copies taken from a row that it didn't mean, and the wrong dots would be printed.
     has_above = replace(edit @has_row, false)
@@ -67,12 +99,23 @@ pub fn Printer.print(edit self, stream: [u8], edit paper: List<u8>) fails Refuse
   }
 }
 
+fn count_is_full() -> never { panic("one printer has received more than 2^56 bytes") }
+
 // Overwrites `row` with the row whose packets begin at `start`, and returns where they end.
 fn decode_row(stream: [u8], start: Size, has_above: Bool, edit row: [u8]) -> Size fails Refused {
   require start <= stream.size
 
+  claim fails == (row_end(stream, start, row.size, has_above) is none)
+  claim if succeeds { row_end(stream, start, row.size, has_above) == result }
+  claim if succeeds { row == row_dots(stream, start, old row) }
+
   var offset = start, column = 0
   while column < row.size {
+    invariant row_end(stream, offset, row.size - column, has_above)
+      == row_end(stream, start, row.size, has_above)
+    invariant row[..column] + row_dots(stream, offset, row[column..])
+      == row_dots(stream, start, old row)
+
     if offset == stream.size { fail Refused { reason: :row_unfinished, offset } }
     header = Header.from_byte(stream[offset])
     end = column + header.count

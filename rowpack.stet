@@ -3,6 +3,7 @@
 
 pub module
 
+import ./meaning
 import ./packer
 import ./packet
 import ./printer
@@ -20,6 +21,9 @@ pub type Baud = printer.Baud
 // Packs a picture whose rows lie end to end in `dots`. The stream doesn't depend on what was
 // printed before it, so it can be kept and sent again, or joined to another.
 pub fn pack(dots: [u8], row_size: RowSize) -> List<u8> fails PartialRow {
+  claim fails == (dots.size % row_size != 0)
+  tested claim if succeeds and not dots.is_empty() { unpack(result, row_size) == dots }
+
   var stream = List<u8>(), rows = Packer.new(row_size)
   rows.pack(dots, edit stream)
   stream
@@ -27,6 +31,11 @@ pub fn pack(dots: [u8], row_size: RowSize) -> List<u8> fails PartialRow {
 
 // Returns the dots that a new printer would print for this stream.
 pub fn unpack(stream: [u8], row_size: RowSize) -> List<u8> fails Refused {
+  claim fails == not meaning.is_valid(stream, 0, row_size, false)
+  claim if succeeds {
+    result == meaning.all_dots(stream, 0, List.filled(row_size, u8(0)), false)
+  }
+
   var paper = List<u8>(), device = Printer.new(row_size)
   device.print(stream, edit paper)
   paper
