@@ -85,8 +85,11 @@ pub fn Printer.print(edit self, stream: [u8], edit paper: List<u8>) fails Refuse
 
   var offset: Size = 0
   while offset < stream.size {
+    // The rows so far were valid, so the whole stream is valid if the rest is.
     invariant is_valid(stream, offset, @row.size, @has_row)
       == is_valid(stream, 0, old @row.size, old @has_row)
+
+    // What's been printed and what's still to come add up to the dots of the whole stream.
     invariant paper + all_dots(stream, offset, @row, @has_row)
       == old paper + all_dots(stream, 0, old @row, old @has_row)
 
