@@ -43,6 +43,8 @@ fn with_check_digit(number: Number) -> Text {
 
 // Returns the 95 bars, with true for black.
 fn bars_for(digits: Str) -> List<Bool> {
+  require digits.size == 13, digits.bytes.all(digit => digit.is_digit())
+
   var bars = black_in("#.#")
   for i, set in left_sets[digits[0] - '0'].bytes {
     bars.append(

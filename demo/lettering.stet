@@ -15,6 +15,7 @@ pub fn columns(scale: Int) -> Int { width / (cell_width * scale) }
 // Adds a centered line of text, with each of the font's dots drawn `scale` dots wide and high.
 pub fn add_line(edit paper: Picture, text: Str, scale: Int) {
   require scale >= 1, text.size <= columns(scale)
+  require text.bytes.all(letter => letter is 'A'..='Z' | '0'..='9' | ' ' | '.' | '-')
 
   glyphs = text.bytes.map(letter => glyph(letter))
   left = (width - text.size * cell_width * scale) / 2
