@@ -11,3 +11,8 @@
 4. No bytes on the line can crash the printer, and it accepts every stream that follows the format.
 5. The time that the printer reports is what the line takes to carry every byte that was sent.
 6. A hundred thousand rows, each a few hundred dots wide, pack in seconds.
+
+## Other rules
+- Where several encodings of a row are equally short, the choice is made from the left, and a copy is preferred to a repeat, and a repeat to a literal.
+- A packet that both runs past its row's end and is cut short is refused as `:past_row_end`.
+- Every byte of a refused stream counts toward the time on the line, including those after the bad packet.
