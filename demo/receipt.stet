@@ -53,11 +53,14 @@ pub fn sale(seed: Int) -> Picture {
 }
 
 fn add_rule(edit paper: Picture) {
+  // allow(slow-guard): checking a line's letters costs far less than drawing them.
   add_line(edit paper, "-".repeat(lettering.columns(body_scale) - 2), body_scale)
 }
 
 // Adds a line with a label at the left and an amount at the right, and a column spare at each side.
 fn add_amount(edit paper: Picture, label: Str, cents: Int, scale: Int) {
   amount = "{cents / 100}.{(cents % 100).zero_pad(2)}"
+
+  // allow(slow-guard): checking a line's letters costs far less than drawing them.
   add_line(edit paper, label.pad_end(lettering.columns(scale) - 2 - amount.size) + amount, scale)
 }
