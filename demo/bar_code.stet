@@ -1,7 +1,7 @@
 // EAN-13 bar codes.
 
 import ./lettering
-import ./picture { Picture, width }
+import ./picture { Picture }
 
 // The twelve digits that come before the check digit.
 pub type Number = Int where 0 <= it < 1_000_000_000_000
@@ -25,7 +25,7 @@ const left_sets: List<Text> = [
 pub fn add(edit paper: Picture, number: Number) {
   digits = with_check_digit(number)
   bars = bars_for(digits)
-  left = (width - bars.size * dots_per_bar) / 2
+  left = (paper.roll.width - bars.size * dots_per_bar) / 2
   paper.draw(bar_height, (x, _) => bars.get((x - left).floor_div(dots_per_bar)) == true)
   paper.feed(4)
   lettering.add_line(edit paper, digits, 2)

@@ -1,6 +1,6 @@
 // Capitals and digits, five dots wide and seven high.
 
-import ./picture { Picture, width }
+import ./picture { Picture, Roll }
 
 const glyph_width = 5
 const glyph_height = 7
@@ -10,15 +10,15 @@ const cell_width = glyph_width + 1
 const line_gap = 2
 
 // How many letters fit on a line.
-pub fn columns(scale: Int) -> Int { width / (cell_width * scale) }
+pub fn columns(roll: Roll, scale: Int) -> Int { roll.width / (cell_width * scale) }
 
 // Adds a centered line of text, with each of the font's dots drawn `scale` dots wide and high.
 pub fn add_line(edit paper: Picture, text: Str, scale: Int) {
-  require scale >= 1, text.size <= columns(scale)
+  require scale >= 1, text.size <= columns(paper.roll, scale)
   require text.bytes.all(letter => letter is 'A'..='Z' | '0'..='9' | ' ' | '.' | '-')
 
   glyphs = text.bytes.map(letter => glyph(letter))
-  left = (width - text.size * cell_width * scale) / 2
+  left = (paper.roll.width - text.size * cell_width * scale) / 2
   paper.draw(glyph_height * scale, (x, y) => {
     column = (x - left).floor_div(scale)
     shape = glyphs.get(column.floor_div(cell_width)) else return false

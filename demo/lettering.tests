@@ -1,7 +1,13 @@
 fn sketch(paper: Picture, y: Int, from: Int, to: Int) -> Text {
   var text = ""
   for x in from..to {
-    text.push(if (paper.dots[(y * width + x) / 8] >> (7 - x % 8)) & 1 == 1 { '#' } else { '.' })
+    text.push(
+      if (paper.dots[y * paper.roll.row_size() + x / 8] >> (7 - x % 8)) & 1 == 1 {
+        '#'
+      } else {
+        '.'
+      }
+    )
   }
 
   text

@@ -1,6 +1,6 @@
 // The shop's logo: a steaming cup in a ring, on a halftone glow.
 
-import ./picture { Picture, width }
+import ./picture { Picture }
 
 const radius = 72
 
@@ -8,7 +8,8 @@ const radius = 72
 const dither = [[0, 8, 2, 10], [12, 4, 14, 6], [3, 11, 1, 9], [15, 7, 13, 5]]
 
 pub fn add(edit paper: Picture) {
-  paper.draw(2 * radius, (x, y) => darkness(x - width / 2, y - radius) > dither[y % 4][x % 4])
+  middle = paper.roll.width / 2
+  paper.draw(2 * radius, (x, y) => darkness(x - middle, y - radius) > dither[y % 4][x % 4])
 }
 
 // From 0 for white to 16 for black, at a point that's measured from the ring's center.

@@ -3,10 +3,12 @@
 
 import io
 import rowpack { Printer }
-import ./picture { Picture, row_size }
+import ./picture { Picture, Roll }
 import ./receipt
 
 const baud = 9600
+const roll = Roll.narrow
+const row_size = roll.row_size()
 
 fn main() -> u8 {
   args = Env.args()
@@ -16,17 +18,17 @@ fn main() -> u8 {
   }
 
   // The heading never changes, so a till could pack it once and keep the stream.
-  heading = receipt.heading()
-  sale = receipt.sale(1)
+  heading = receipt.heading(roll)
+  sale = receipt.sale(roll, 1)
   heading_stream = rowpack.pack(heading.dots, row_size)
   sale_stream = rowpack.pack(sale.dots, row_size)
 
-  var printer = Printer.new(row_size, baud), paper = Picture {}
+  var printer = Printer.new(row_size, baud), paper = Picture { roll }
   printer.print(heading_stream, edit paper.dots)
   printer.print(sale_stream, edit paper.dots)
   if paper.dots != heading.dots + sale.dots { panic("the printer got the wrong dots") }
 
-  Console.print("Printed {paper.height()} rows of {picture.width} dots at {baud} baud.")
+  Console.print("Printed {paper.height()} rows of {roll.width} dots at {baud} baud.")
   report("unpacked", paper.dots.size, rowpack.time_to_send(paper.dots.size, baud))
   report("packed", printer.bytes_received, printer.time_on_line())
   if args is [path] { io.save("{path}", paper.to_pbm()) }

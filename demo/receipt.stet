@@ -4,7 +4,7 @@ import random
 import ./bar_code
 import ./lettering { add_line }
 import ./logo
-import ./picture { Picture }
+import ./picture { Picture, Roll }
 
 const body_scale = 2
 
@@ -22,8 +22,8 @@ const menu = [
 ]
 
 // The top of every receipt.
-pub fn heading() -> Picture {
-  var paper = Picture {}
+pub fn heading(roll: Roll) -> Picture {
+  var paper = Picture { roll }
   paper.feed(16)
   logo.add(edit paper)
   paper.feed(12)
@@ -33,8 +33,8 @@ pub fn heading() -> Picture {
 }
 
 // The rest of a receipt. The same seed always gives the same sale.
-pub fn sale(seed: Int) -> Picture {
-  var rng = random.new(seed), paper = Picture {}, total = 0
+pub fn sale(roll: Roll, seed: Int) -> Picture {
+  var rng = random.new(seed), paper = Picture { roll }, total = 0
   add_rule(edit paper)
   for item in rng.sample(menu, 3 + rng.below(5)) {
     quantity = 1 + rng.below(3)
@@ -54,13 +54,14 @@ pub fn sale(seed: Int) -> Picture {
 
 fn add_rule(edit paper: Picture) {
   // allow(slow-guard): checking a line's letters costs far less than drawing them.
-  add_line(edit paper, "-".repeat(lettering.columns(body_scale) - 2), body_scale)
+  add_line(edit paper, "-".repeat(lettering.columns(paper.roll, body_scale) - 2), body_scale)
 }
 
 // Adds a line with a label at the left and an amount at the right, and a column spare at each side.
 fn add_amount(edit paper: Picture, label: Str, cents: Int, scale: Int) {
   amount = "{cents / 100}.{(cents % 100).zero_pad(2)}"
+  label_size = lettering.columns(paper.roll, scale) - 2 - amount.size
 
   // allow(slow-guard): checking a line's letters costs far less than drawing them.
-  add_line(edit paper, label.pad_end(lettering.columns(scale) - 2 - amount.size) + amount, scale)
+  add_line(edit paper, label.pad_end(label_size) + amount, scale)
 }

@@ -1,8 +1,10 @@
 import rowpack
-import ./picture { row_size }
+import ./picture { Roll }
 
 test "a receipt prints exactly, from under half the bytes" {
-  dots = heading().dots + sale(each(0..4)).dots
+  roll = each(Roll.all)
+  row_size = roll.row_size()
+  dots = heading(roll).dots + sale(roll, each(0..4)).dots
   stream = rowpack.pack(dots, row_size)
   expect rowpack.unpack(stream, row_size) == dots
   expect stream.size < dots.size / 2

@@ -3,7 +3,7 @@
 
 import random
 import rowpack
-import ../demo/picture
+import ../demo/picture { Roll }
 import ../demo/receipt
 
 const row_count = 100_000
@@ -16,7 +16,7 @@ fn main() -> u8 {
   var rng = random.new(1)
   size = row_count * wide_row
   results = [
-    run("receipts", receipts(), picture.row_size),
+    run("receipts", receipts(), Roll.narrow.row_size()),
     run("blank", List.filled(size, u8(0)), wide_row),
     run("noise", rng.bytes(size), wide_row),
     // Every kind of packet is in the running at every position, and no branch can be predicted.
@@ -29,12 +29,12 @@ fn main() -> u8 {
 }
 
 fn receipts() -> List<u8> {
-  heading = receipt.heading()
-  size = row_count * picture.row_size
+  heading = receipt.heading(:narrow)
+  size = row_count * Roll.narrow.row_size()
   var dots = List<u8>(), seed = 0
   while dots.size < size {
     dots.extend(heading.dots)
-    dots.append(receipt.sale(seed).dots)
+    dots.append(receipt.sale(:narrow, seed).dots)
     seed += 1
   }
 
