@@ -8,6 +8,7 @@ const glyph_height = 7
 // Each letter has a blank column after it, and each line has two blank rows below it.
 const cell_width = glyph_width + 1
 const line_gap = 2
+pub const line_height = glyph_height + line_gap
 
 // How many letters fit on a line.
 pub fn columns(roll: Roll, scale: Int) -> Int { roll.width / (cell_width * scale) }
