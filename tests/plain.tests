@@ -1,0 +1,52 @@
+// A plain packer and a plain printer, which the real ones have to match byte for byte. They share
+// no code or constants with the package.
+
+// Tries every packet at each position. Of those that cost the same, the last one tried wins: the
+// longest copy, or else the longest repeat, or else the shortest literal.
+fn pack_row(row: [u8], above: [u8], edit stream: List<u8>) {
+  var costs = List.filled(row.size + 1, 0), headers = List.filled(row.size, 0)
+  for at in reverse 0..row.size {
+    room = row.size - at
+    var best = Int.max_value()
+    for count in reverse 1..=min(64, room) {
+      if 1 + count + costs[at + count] <= best {
+        (best, headers[at]) = (1 + count + costs[at + count], 0x80 + count - 1)
+      }
+    }
+
+    for count in 1..=min(64, room) {
+      if row[at + count - 1] != row[at] { break }
+      if 2 + costs[at + count] <= best {
+        (best, headers[at]) = (2 + costs[at + count], 0xc0 + count - 1)
+      }
+    }
+
+    for count in 1..=min(128, room) {
+      if above.get(at + count - 1) != row[at + count - 1] { break }
+      if 1 + costs[at + count] <= best { (best, headers[at]) = (1 + costs[at + count], count - 1) }
+    }
+
+    costs[at] = best
+  }
+
+  var at = 0
+  while at < row.size {
+    header = headers[at]
+    count = if header < 0x80 { header + 1 } else { header % 64 + 1 }
+    stream.push(u8(header))
+    if header >= 0x80 {
+      stream.extend(row[at..at + if header < 0xc0 { count } else { 1 }])
+    }
+
+    at += count
+  }
+}
+
+pub fn pack(dots: [u8], row_size: Size) -> List<u8> {
+  var stream = List<u8>()
+  for start in 0..dots.size by row_size {
+    pack_row(dots[start..start + row_size], dots[max(0, start - row_size)..start], edit stream)
+  }
+
+  stream
+}
