@@ -1,6 +1,9 @@
-// Finds the cheapest packets for each row, by dynamic programming over its positions.
+// Finds the cheapest packets for each row, by dynamic programming over its positions. Rows of up to
+// 128 bytes go to vector_packer.stet, and wider ones are searched here, a position at a time.
 
+import hint
 import ./packet { Header, Kind, RowSize }
+import ./vector_packer
 
 // The dots didn't divide into whole rows, and `extra_bytes` were left over.
 pub data PartialRow { extra_bytes: Size }
@@ -16,10 +19,10 @@ pub PartialRow is Shown {
 pub type Packer {
   row_size: RowSize,
 
-  // The last row that was packed. It's empty until there is one, so a first row never copies.
+  // The last row that was packed, which vector_packer pads. It's empty until there is one.
   above: List<u8> = [],
 
-  // Scratch space: for each position, the first header of the cheapest way to finish the row.
+  // Scratch space for wide rows: at each position, the first header of the cheapest way to finish.
   headers: List<u8> = [],
 
   // Scratch space: how many bytes that way takes.
@@ -30,9 +33,33 @@ pub fn Packer.new(row_size: RowSize) -> Packer { Packer { row_size } }
 
 // Appends the packets for any number of whole rows to `stream`. If it fails, nothing has changed.
 pub fn Packer.pack(edit self, dots: [u8], edit stream: List<u8>) fails PartialRow {
+  // A till that sends each row as it's drawn comes this way, so it's kept short.
+  if dots.size == @row_size {
+    if @above.size == 64 {
+      return vector_packer.pack_row<1>(dots, edit @above, edit stream)
+    }
+
+    if @above.size == 128 {
+      return vector_packer.pack_row<2>(dots, edit @above, edit stream)
+    }
+  }
+
+  @pack_rows(dots, edit stream)
+}
+
+fn Packer.pack_rows(edit self, dots: [u8], edit stream: List<u8>) fails PartialRow {
+  hint.no_inline()
   extra_bytes = dots.size % @row_size
   if extra_bytes > 0 { fail PartialRow { extra_bytes } }
   if dots.is_empty() { return }
+
+  if @row_size <= 64 {
+    return vector_packer.pack<1>(dots, @row_size, edit @above, edit stream)
+  }
+
+  if @row_size <= 128 {
+    return vector_packer.pack<2>(dots, @row_size, edit @above, edit stream)
+  }
 
   @headers.grow_to(@row_size, 0)
   @costs.grow_to(@row_size + 1, 0)

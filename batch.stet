@@ -1,0 +1,144 @@
+// Packs up to 64 rows in three passes, so that the search can take eight rows at a time.
+
+import hint
+import lanes { Lanes }
+import cpu/filters
+import cpu/simd512
+import ./blocks
+import ./layout { Layout }
+import ./long_packet
+import ./marks { Marks }
+import ./packet { Header }
+import ./plan { Likeness }
+
+const max_rows = 64
+
+// How many rows' words fill a vector.
+const group = 8
+
+// How far ahead to ask for the dots, which are seldom in the nearest caches.
+const read_ahead = 4096
+
+// The rows of a batch that differ from the one above. The others need no search, since a copy is
+// both the cheapest packet and the longest.
+data Changed<words> {
+  count: Size,
+
+  // Where each comes in the batch.
+  numbers: [u8; max_rows],
+  same: Marks<words, max_rows>,
+  joins: Marks<words, max_rows>,
+  layouts: Layout<words, max_rows>,
+}
+
+// Packs rows from the second on, and returns where it stopped. It reads whole blocks, so it leaves
+// the last few rows, where those would run past the end of `dots`.
+pub fn pack<words>(dots: [u8], row_size: Size, edit stream: List<u8>) -> Size {
+  require blocks.fits<words>(row_size)
+
+  empty = Marks<words, max_rows>.empty()
+  layouts = Layout<words, max_rows>.empty()
+  var changed = Changed { count: 0, numbers: [0; max_rows], same: empty, joins: empty, layouts }
+
+  // A row takes at most a byte more for each block, and a block can be stored after the last row.
+  var packed = [u8(0); max_rows * 65 * words + 64]
+  var start = row_size, rows_left = (dots.size - 64 * words - 1) / row_size
+  while rows_left > 0 {
+    rows = min(rows_left, max_rows)
+    changed.find(dots[start - row_size..], row_size, rows)
+    changed.search(row_size)
+    size = changed.write(dots[start..], row_size, rows, edit packed)
+    stream.extend(packed[..size])
+    start += rows * row_size
+    rows_left -= rows
+  }
+
+  start
+}
+
+// Compares `rows` rows with those above them. `dots` begins with the row above the first.
+simd fn Changed.find(edit self, dots: [u8], row_size: Size, rows: Size) {
+  require blocks.fits<words>(row_size), rows <= max_rows
+
+  hint.no_inline()
+  inside = Marks<words, 1>.whole_row(row_size)
+  var above = blocks.load<words>(dots, 0), start = 0, count = 0, flags: u64 = 0
+  for number in 0..rows {
+    invariant 0 <= count <= number
+
+    dots.prefetch(start + read_ahead)
+    start += row_size
+    window = dots[start..start + 64 * words + 1]
+    row = blocks.load<words>(window, 0)
+    same = blocks.equal(row, above)
+    above = row
+
+    // Every row is noted, and the next one overwrites it if it hasn't changed.
+    @same.set_part(count, same)
+    @joins.set_part(count, blocks.equal(row, blocks.load<words>(window, 1)))
+    has_changed = Int(not inside.without(same).is_empty())
+    count += has_changed
+    flags |= u64(has_changed) << number
+  }
+
+  @count = count
+  @numbers = simd512.compress_u8x64(Lanes<64>.from_fn(k => u8(k)), flags)
+}
+
+simd fn Changed.search(edit self, row_size: Size) {
+  require blocks.fits<words>(row_size), @count <= max_rows
+
+  hint.no_inline()
+  inside = Marks<words, group>.whole_row(row_size)
+  var too_long: u64 = 0
+  for number in 0..@count.ceil_div(group) {
+    first = group * number
+    packets = plan.cheapest(@likeness(first, inside), Marks<words, group>.empty())
+    @layouts.set_part(first, layout.of(packets, inside))
+
+    var flags: u8 = 0
+    for r in 0..group {
+      flags |= if long_packet.is_in(packets, r) { u8(1) << r } else { 0 }
+    }
+
+    too_long |= u64(flags) << first
+  }
+
+  // The last group may have rows that were left from before.
+  while too_long.trailing_zeros() < @count {
+    r = too_long.trailing_zeros()
+    too_long &= too_long - 1
+    one = Marks<words, 1>.whole_row(row_size)
+    @layouts.set_part(r, layout.of(long_packet.avoid(@likeness(r, one)), one))
+  }
+}
+
+inline fn Changed.likeness<words, rows>(
+  self,
+  first: Int,
+  inside: Marks<words, rows>,
+) -> Likeness<words, rows> {
+  Likeness<words, rows> { same: @same.part(first), joins: @joins.part(first) }.confined(inside)
+}
+
+// Writes all the batch's rows to `packed`, and returns how many bytes they took.
+simd fn Changed.write(self, dots: [u8], row_size: Size, rows: Size, edit packed: [u8]) -> Size {
+  require blocks.fits<words>(row_size), @count <= max_rows
+
+  hint.no_inline()
+  copies = [Header { kind: :above, count: row_size }.byte(); max_rows]
+  var done = 0, size = 0
+  for r in 0..@count {
+    number = Int(@numbers[r])
+    lanes.store(edit packed, size, copies)
+    size += number - done
+    done = number + 1
+
+    @layouts.row(r).write(blocks.load<words>(dots, number * row_size), row_size, (bytes, kept) => {
+      size = filters.append_selected_u8(bytes, kept, edit packed, size)
+    })
+  }
+
+  lanes.store(edit packed, size, copies)
+  size + rows - done
+}

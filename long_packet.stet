@@ -1,0 +1,98 @@
+// Keeps a row's literals and repeats within their limit of 64 bytes, which plan.stet ignores.
+//
+// A row here has at most 128 bytes, so only one packet can be too long, and it crosses from the
+// first word into the second. This works out where the limit forces a break, and plans the row
+// again with that break in it.
+
+import hint
+import ./marks { Marks }
+import ./packet { Kind }
+import ./plan { Likeness, Plan }
+
+// Whether row `r` has a packet that's too long. It has no branches, so it suits vectors.
+pub inline fn is_in<words, rows>(packets: Plan<words, rows>, r: Int) -> Bool {
+  if words == 1 { return false }
+
+  // The packet covers more than 64 bytes if it reaches further into the second word than where it
+  // starts in the first.
+  second = packets.starts.bits[words - 1][r]
+  reach = (second -% 1) & ~second
+  not_copied = packets.literal.bits[0][r] | packets.repeat.bits[0][r]
+  (packets.starts.bits[0][r] <= reach) & (not_copied >= 0x8000_0000_0000_0000)
+}
+
+// Returns the cheapest packets that fit the limit, for a row whose `plan.cheapest` doesn't.
+pub simd fn avoid<words>(row: Likeness<words, 1>) -> Plan<words, 1> {
+  hint.no_inline()
+
+  packets = plan.cheapest(row, Marks<words, 1>.empty())
+  first_word = Marks<words, 1>.below(64)
+  start = packets.starts.within(first_word).last()
+  end = packets.starts.without(first_word).first()
+  if packets.literal.has(start) { return break_literal(row, end) }
+
+  covered = Marks<words, 1>.below(end).without(Marks<words, 1>.below(start))
+  break_repeat(row, Run {
+    start,
+    end,
+    changes: covered.without(row.same),
+    is_next_open: packets.open.has(end),
+    is_next_same: row.same.has(end),
+  })
+}
+
+// A literal grows from its end, so it's the last 64 bytes that fill one, and nothing can join
+// those. If that parts the two bytes of an SD, then the S is left to a copy.
+inline fn break_literal<words>(row: Likeness<words, 1>, end: Int) -> Plan<words, 1> {
+  full = end - Kind.literal.max_count
+  parts_pair = row.same.within(row.joins).has(full - 1)
+  plan.cheapest(row, Marks<words, 1>.only(full - Int(parts_pair)))
+}
+
+// The bytes that one repeat would have covered. `changes` are its D's, and there's at least one.
+data Run<words> {
+  start: Int,
+  end: Int,
+  changes: Marks<words, 1>,
+  is_next_open: Bool,
+  is_next_same: Bool,
+}
+
+// What the run's bytes from `at` on add to the cost of the rest of the row, if there are at
+// most 64.
+inline fn Run.cost_from(self, at: Int) -> Int {
+  if at >= @end { return 0 }
+  if at > @changes.last() { return 1 - Int(@is_next_open & @is_next_same) }
+  2 - Int(@is_next_open & (at == @end - 1))
+}
+
+const longest_repeat = Kind.repeat.max_count
+
+inline fn break_repeat<words>(row: Likeness<words, 1>, run: Run<words>) -> Plan<words, 1> {
+  (start, end, first_change) = (run.start, run.end, run.changes.first())
+  left_over = run.cost_from(start + longest_repeat)
+
+  // The run is open to a literal if all but its first byte costs two less, either as one repeat or
+  // as S…SD. That only pays if a literal does come in from the left.
+  if first_change == start and start > 0 and left_over == 2 {
+    fits = run.cost_from(start + 1 + longest_repeat) == 0
+    second_change = run.changes.without(Marks<words, 1>.only(start)).first()
+    if fits or (second_change == end - 1 and run.is_next_open) {
+      packets = with_breaks(row, start + 1, if fits { start + 1 + longest_repeat } else { end })
+      if packets.literal.without(packets.starts).has(start) { return packets }
+    }
+  }
+
+  // A copy of the bytes before the first D costs one, and lets the repeat reach further.
+  if run.cost_from(first_change + longest_repeat) < left_over {
+    return with_breaks(row, first_change, min(first_change + longest_repeat, end))
+  }
+
+  with_breaks(row, start + longest_repeat, end)
+}
+
+// Plans the row as if the bytes at `a` and `b` differed from those to their left.
+inline fn with_breaks<words>(row: Likeness<words, 1>, a: Int, b: Int) -> Plan<words, 1> {
+  breaks = Marks<words, 1>.only(a - 1).plus(Marks<words, 1>.only(b - 1))
+  plan.cheapest(Likeness { ..row, joins: row.joins.without(breaks) }, Marks<words, 1>.empty())
+}
