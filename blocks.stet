@@ -29,6 +29,18 @@ pub inline fn store<words>(edit bytes: [u8], at: Int, row: [Block; words]) {
   for w in 0..words { lanes.store(edit bytes, at + 64 * w, row[w]) }
 }
 
+// Fills `bytes`, which ends in the last block.
+pub inline fn store_rest<words>(edit bytes: [u8], row: [Block; words]) {
+  for w in 0..words {
+    lanes.store_partial(edit bytes, 64 * w, min(64, bytes.size - 64 * w), row[w])
+  }
+}
+
 pub inline fn equal<words>(a: [Block; words], b: [Block; words]) -> Marks<words, 1> {
   Marks<words, 1>.by_word((w, _) => masks.bitmask_x64(k => a[w][k] == b[w][k]))
+}
+
+// The lanes of `from` that `at` names, each by its low six bits.
+pub inline fn pick(from: Block, at: Block) -> Block {
+  Lanes<64>.from_fn(k => from[Int(at[k] & 63)])
 }

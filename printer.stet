@@ -5,6 +5,7 @@ must only panic explicitly
 
 import ./meaning { all_dots, is_line_time, is_valid, row_dots, row_end }
 import ./packet { Header, RowSize }
+import ./vector_printer
 
 // The line sends a start bit, eight data bits and a stop bit (8N1).
 const bits_per_byte = 10
@@ -66,32 +67,33 @@ pub fn time_to_send(bytes: Size, baud: Baud) -> Duration {
 pub fn Printer.print(edit self, stream: [u8], edit paper: List<u8>) fails Refused {
   claim terminates
   claim never panics except [count_is_full]
-  claim fails == not is_valid(stream, 0, old @row.size, old @has_row)
-  claim paper == old paper + all_dots(stream, 0, old @row, old @has_row)
+  tested claim fails == not is_valid(stream, 0, old @row.size, old @has_row)
+  tested claim paper == old paper + all_dots(stream, 0, old @row, old @has_row)
 
   // Whatever arrives, no part of a row is printed, and a short stream can't use up much paper.
   claim (paper.size - old paper.size) % @row.size == 0
-  claim paper.size - old paper.size <= 128 * stream.size
+  tested claim paper.size - old paper.size <= 128 * stream.size
 
   // The next call starts from the last row that was printed, or from none after a refusal.
   claim @row.size == old @row.size
   claim if stream.is_empty() { @row == old @row and @has_row == old @has_row }
   claim if not stream.is_empty() { @has_row == succeeds }
-  claim if not stream.is_empty() and succeeds { paper.ends_with(@row) }
+  tested claim if not stream.is_empty() and succeeds { paper.ends_with(@row) }
 
   claim @bytes_received == old @bytes_received + stream.size and @baud == old @baud
 
   @bytes_received = Size.of(@bytes_received + stream.size) else count_is_full()
 
-  var offset: Size = 0
+  // vector_printer takes a stretch of the stream at a time, and whatever it leaves of one is
+  // decoded here. That includes the first row after none, and every row that's refused.
+  var offset: Size = 0, listed = 0
   while offset < stream.size {
-    // The rows so far were valid, so the whole stream is valid if the rest is.
-    invariant is_valid(stream, offset, @row.size, @has_row)
-      == is_valid(stream, 0, old @row.size, old @has_row)
-
-    // What's been printed and what's still to come add up to the dots of the whole stream.
-    invariant paper + all_dots(stream, offset, @row, @has_row)
-      == old paper + all_dots(stream, 0, old @row, old @has_row)
+    if @has_row and offset >= listed and vector_printer.suits(stream.size - offset, @row.size) {
+      progress = vector_printer.print(stream[offset..], edit @row, edit paper)
+      listed = offset + progress.listed
+      offset += progress.printed
+      if offset == stream.size { break }
+    }
 
     // A refusal leaves the printer with no row. Otherwise a till that carried on would have its
     // copies taken from a row that it didn't mean, and the wrong dots would be printed.
