@@ -28,6 +28,7 @@ data Changed<words> {
   numbers: [u8; max_rows],
   same: Marks<words, max_rows>,
   joins: Marks<words, max_rows>,
+  open: Marks<words, max_rows>,
   layouts: Layout<words, max_rows>,
 }
 
@@ -38,7 +39,14 @@ pub fn pack<words>(dots: [u8], row_size: Size, edit stream: List<u8>) -> Size {
 
   empty = Marks<words, max_rows>.empty()
   layouts = Layout<words, max_rows>.empty()
-  var changed = Changed { count: 0, numbers: [0; max_rows], same: empty, joins: empty, layouts }
+  var changed = Changed {
+    count: 0,
+    numbers: [0; max_rows],
+    same: empty,
+    joins: empty,
+    open: empty,
+    layouts,
+  }
 
   // A row takes at most a byte more for each block, and a block can be stored after the last row.
   var packed = [u8(0); max_rows * 65 * words + 64]
@@ -95,6 +103,7 @@ simd fn Changed.search(edit self, row_size: Size) {
     first = group * number
     packets = plan.cheapest(@likeness(first, inside), Marks<words, group>.empty())
     @layouts.set_part(first, layout.of(packets, inside))
+    if words > 1 { @open.set_part(first, packets.open) }
 
     var flags: u8 = 0
     for r in 0..group {
@@ -109,7 +118,10 @@ simd fn Changed.search(edit self, row_size: Size) {
     r = too_long.trailing_zeros()
     too_long &= too_long - 1
     one = Marks<words, 1>.whole_row(row_size)
-    @layouts.set_part(r, layout.of(long_packet.avoid(@likeness(r, one)), one))
+    row = @layouts.row(r)
+    open: Marks<words, 1> = @open.part(r)
+    packet = long_packet.find(row.starts.plus(one.others()), row.literal, open)
+    @layouts.set_part(r, layout.of(packet.avoid(@likeness(r, one)), one))
   }
 }
 

@@ -21,23 +21,32 @@ pub inline fn is_in<words, rows>(packets: Plan<words, rows>, r: Int) -> Bool {
   (packets.starts.bits[0][r] <= reach) & (not_copied >= 0x8000_0000_0000_0000)
 }
 
-// Returns the cheapest packets that fit the limit, for a row whose `plan.cheapest` doesn't.
-pub simd fn avoid<words>(row: Likeness<words, 1>) -> Plan<words, 1> {
+// The packet that's too long, and whether the position after it is open.
+pub data LongPacket { start: Int, end: Int, is_literal: Bool, is_next_open: Bool }
+
+// Takes those parts of the row's plan.
+pub inline fn find<words>(
+  starts: Marks<words, 1>,
+  literal: Marks<words, 1>,
+  open: Marks<words, 1>,
+) -> LongPacket {
+  first_word = Marks<words, 1>.below(64)
+  (start, end) = (starts.within(first_word).last(), starts.without(first_word).first())
+  LongPacket { start, end, is_literal: literal.has(63), is_next_open: open.has(end) }
+}
+
+// Returns the cheapest packets that fit the limit.
+pub simd fn LongPacket.avoid<words>(self, row: Likeness<words, 1>) -> Plan<words, 1> {
   hint.no_inline()
 
-  packets = plan.cheapest(row, Marks<words, 1>.empty())
-  first_word = Marks<words, 1>.below(64)
-  start = packets.starts.within(first_word).last()
-  end = packets.starts.without(first_word).first()
-  if packets.literal.has(start) { return break_literal(row, end) }
-
-  covered = Marks<words, 1>.below(end).without(Marks<words, 1>.below(start))
+  if @is_literal { return break_literal(row, @end) }
+  covered = Marks<words, 1>.below(@end).without(Marks<words, 1>.below(@start))
   break_repeat(row, Run {
-    start,
-    end,
+    start: @start,
+    end: @end,
     changes: covered.without(row.same),
-    is_next_open: packets.open.has(end),
-    is_next_same: row.same.has(end),
+    is_next_open: @is_next_open,
+    is_next_same: row.same.has(@end),
   })
 }
 

@@ -5,7 +5,7 @@ import cpu/simd512
 import ./batch
 import ./blocks { Block }
 import ./layout
-import ./long_packet
+import ./long_packet { LongPacket }
 import ./marks { Marks }
 import ./packet { Header }
 import ./plan { Likeness, Plan }
@@ -48,18 +48,27 @@ pub simd fn pack_row<words>(dots: [u8], edit above: [u8], edit stream: List<u8>)
   }
 
   packets = plan.cheapest(likeness(dots, row, same), Marks<words, 1>.empty())
-  if long_packet.is_in(packets, 0) { return pack_long_row<words>(dots, edit above, edit stream) }
+  if long_packet.is_in(packets, 0) {
+    packet = long_packet.find(packets.starts, packets.literal, packets.open)
+    return pack_long_row<words>(dots, packet, edit above, edit stream)
+  }
+
   write(packets, row, dots.size, edit above, edit stream)
 }
 
 // This starts again from the bytes, so that `pack_row` can keep all its marks in registers.
-simd fn pack_long_row<words>(dots: [u8], edit above: [u8], edit stream: List<u8>) {
+simd fn pack_long_row<words>(
+  dots: [u8],
+  packet: LongPacket,
+  edit above: [u8],
+  edit stream: List<u8>,
+) {
   require blocks.fits<words>(dots.size), above.size == 64 * words
 
   hint.no_inline()
   row = blocks.load_rest<words>(dots, 0)
   same = blocks.equal(row, blocks.load<words>(above, 0))
-  write(long_packet.avoid(likeness(dots, row, same)), row, dots.size, edit above, edit stream)
+  write(packet.avoid(likeness(dots, row, same)), row, dots.size, edit above, edit stream)
 }
 
 inline fn likeness<words>(
