@@ -86,11 +86,13 @@ pub fn Printer.print(edit self, stream: [u8], edit paper: List<u8>) fails Refuse
 
   // vector_printer takes a stretch of the stream at a time, and whatever it leaves of one is
   // decoded here. That includes the first row after none, and every row that's refused.
-  var offset: Size = 0, listed = 0
+  var offset: Size = 0, next_stretch = 0
   while offset < stream.size {
-    if @has_row and offset >= listed and vector_printer.suits(stream.size - offset, @row.size) {
+    if @has_row
+        and offset >= next_stretch
+        and vector_printer.suits(stream.size - offset, @row.size) {
       progress = vector_printer.print(stream[offset..], edit @row, edit paper)
-      listed = offset + progress.listed
+      next_stretch = offset + progress.listed
       offset += progress.printed
       if offset == stream.size { break }
     }
@@ -98,9 +100,13 @@ pub fn Printer.print(edit self, stream: [u8], edit paper: List<u8>) fails Refuse
     // A refusal leaves the printer with no row. Otherwise a till that carried on would have its
     // copies taken from a row that it didn't mean, and the wrong dots would be printed.
     has_above = replace(edit @has_row, false)
-    offset = decode_row(stream, offset, has_above, edit @row)
+    end = decode_row(stream, offset, has_above, edit @row)
     @has_row = true
     paper.extend(@row)
+
+    // Rows that didn't shrink are usually a literal or two, which are quicker to copy than to list.
+    if end - offset > @row.size { next_stretch = max(next_stretch, end + 1) }
+    offset = end
   }
 }
 

@@ -14,11 +14,11 @@ import ./packet_list { PacketList, is_copy, is_literal, longest_stretch }
 
 const widest_row = 128
 
-// A stream that's shorter than this takes longer to list than to decode a packet at a time.
-const shortest_stream = 128
+// Listing a stream's packets only pays if it has several rows, and one row can take this much.
+const longest_single_row = 2 * widest_row
 
 pub fn suits(stream_size: Size, row_size: Size) -> Bool {
-  stream_size >= shortest_stream and row_size <= widest_row
+  stream_size > longest_single_row and row_size <= widest_row
 }
 
 // How many bytes of the stream were printed, and how many were looked at.

@@ -75,9 +75,12 @@ test "a stream that's cut off or has a wrong byte" (seed: u64) {
 
 test "the longest literal, starting at each place in a block" {
   set_time_limit(120s)
-  row = concat([[u8(0xbf)], List.filled_by(64, i => u8(4 * i))])
-  check(row.repeat(70), 64)
-  check(row.repeat(140), 128)
+  row_size = each(64, 128)
+  literal = concat([[u8(0xbf)], List.filled_by(64, i => u8(4 * i))])
+
+  // Rows that don't shrink aren't listed, so some that do come first.
+  blank = [u8(0xff), 0].repeat(row_size / 64) + List.filled(each(0..64), u8(row_size - 1))
+  check(blank + literal.repeat(6), row_size)
 }
 
 test "receipts with a coupon" {
