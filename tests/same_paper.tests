@@ -76,7 +76,9 @@ test "a stream that's cut off or has a wrong byte" (seed: u64) {
 test "the longest literal, starting at each place in a block" {
   set_time_limit(120s)
   row_size = each(64, 128)
-  literal = concat([[u8(0xbf)], List.filled_by(64, i => u8(4 * i))])
+
+  // Its first byte would be a valid row, if it were mistaken for a header.
+  literal = concat([[u8(0xbf)], List.filled_by(64, i => u8(row_size - 1 - i))])
 
   // Rows that don't shrink aren't listed, so some that do come first.
   blank = [u8(0xff), 0].repeat(row_size / 64) + List.filled(each(0..64), u8(row_size - 1))

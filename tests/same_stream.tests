@@ -25,6 +25,12 @@ fn check_pattern(is_as_next: [Bool], is_as_above: [Bool]) {
   }
 
   check(above + row, row.size)
+
+  // With enough rows after it, it's searched in a batch.
+  if row.size <= 128 {
+    expected = rowpack.pack(above + row, row.size) + List.filled(70, u8(row.size - 1))
+    expect rowpack.pack(above + row.repeat(71), row.size) == expected
+  }
 }
 
 fn bits_of(number: Int, count: Size) -> List<Bool> {
@@ -85,6 +91,12 @@ test "a run that's too long for one repeat" (seed: u64) {
 
     check_pattern(is_as_next, is_as_above)
   }
+}
+
+test "a long run whose ends both join literals" {
+  size = each(67, 68, 69, 72, 128)
+  is_as_next = List.filled_by(size, at => 1 <= at < size - 2)
+  check_pattern(is_as_next, List.filled_by(size, at => 2 <= at < size - 2))
 }
 
 // A literal can pass over lone matches and lone pairs, and may have to be cut at any of them.
