@@ -81,15 +81,12 @@ inline fn break_repeat<words>(row: Likeness<words, 1>, run: Run<words>) -> Plan<
   (start, end, first_change) = (run.start, run.end, run.changes.first())
   left_over = run.cost_from(start + longest_repeat)
 
-  // The run is open to a literal if all but its first byte costs two less, either as one repeat or
-  // as S…SD. That only pays if a literal does come in from the left.
-  if first_change == start and start > 0 and left_over == 2 {
-    fits = run.cost_from(start + 1 + longest_repeat) == 0
-    second_change = run.changes.without(Marks<words, 1>.only(start)).first()
-    if fits or (second_change == end - 1 and run.is_next_open) {
-      packets = with_breaks(row, start + 1, if fits { start + 1 + longest_repeat } else { end })
-      if packets.literal.without(packets.starts).has(start) { return packets }
-    }
+  // If starting a byte later would leave nothing to pay for, the run is open to a literal. That
+  // only helps if one does come in from the left.
+  later_end = start + 1 + longest_repeat
+  if first_change == start and start > 0 and left_over == 2 and run.cost_from(later_end) == 0 {
+    packets = with_breaks(row, start + 1, later_end)
+    if packets.literal.without(packets.starts).has(start) { return packets }
   }
 
   // A copy of the bytes before the first D costs one, and lets the repeat reach further.
