@@ -1,5 +1,6 @@
 // Packs and prints a hundred thousand rows of each of several kinds, and says how long it took.
-// It fails if any dot is wrong, or if packing takes more than a few seconds.
+// It fails if any dot is wrong, if a stream isn't the shortest, or if packing takes more than a few
+// seconds. Unlike the other tests, it runs the real vector instructions.
 
 import random
 import rowpack
@@ -16,13 +17,15 @@ fn main() -> u8 {
   var rng = random.new(1)
   size = row_count * wide_row
   results = [
-    run("receipts", receipts(), Roll.narrow.row_size()),
-    run("blank", List.filled(size, u8(0)), wide_row),
-    run("noise", rng.bytes(size), wide_row),
+    run("receipts", receipts(), Roll.narrow.row_size(), 880_943),
+    run("blank", List.filled(size, u8(0)), wide_row, 100_003),
+    run("noise", rng.bytes(size), wide_row, 7_399_824),
     // Every kind of packet is in the running at every position, and no branch can be predicted.
-    run("speckle", List.filled_by(size, _ => u8(rng.below(2))), wide_row),
+    run("speckle", List.filled_by(size, _ => u8(rng.below(2))), wide_row, 5_235_767),
+    // Every row is a run that's too long for one repeat.
+    run("stripes", List.filled_by(size, i => u8(i / wide_row % 2)), wide_row, 400_000),
     // The time has to stay linear in a row's width too.
-    run("two huge rows", List.filled_by(size, _ => u8(rng.below(2))), size / 2),
+    run("two huge rows", List.filled_by(size, _ => u8(rng.below(2))), size / 2, 5_580_271),
   ]
 
   if results.all(passed => passed) { 0 } else { 1 }
@@ -42,7 +45,8 @@ fn receipts() -> List<u8> {
   dots
 }
 
-fn run(name: Str, dots: [u8], row_size: rowpack.RowSize) -> Bool {
+// `fewest` is the size that the search a position at a time found.
+fn run(name: Str, dots: [u8], row_size: rowpack.RowSize, fewest: Size) -> Bool {
   start = Clock.monotonic()
   stream = rowpack.pack(dots, row_size)
   packed = Clock.monotonic()
@@ -52,6 +56,14 @@ fn run(name: Str, dots: [u8], row_size: rowpack.RowSize) -> Bool {
   times = "packed in {(packed - start).ms()} ms, printed in {(printed - packed).ms()} ms"
   Console.print("{name}: {dots.size.with_commas()} bytes to {stream.size.with_commas()}, {times}")
   if paper != dots { Log.line("{name}: the printer got the wrong dots") }
+
+  var packer = rowpack.Packer.new(row_size), by_row = List<u8>()
+  for row in dots.chunks(row_size) { packer.pack(row, edit by_row) }
+  is_shortest = stream.size == fewest and by_row == stream
+  if not is_shortest {
+    Log.line("{name}: the stream isn't the one expected, whole or by the row")
+  }
+
   if packed - start > time_limit { Log.line("{name}: packing took more than {time_limit}") }
-  paper == dots and packed - start <= time_limit
+  paper == dots and is_shortest and packed - start <= time_limit
 }
