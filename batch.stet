@@ -1,6 +1,5 @@
 // Packs up to 64 rows in three passes, so that the search can take eight rows at a time.
 
-import hint
 import lanes { Lanes }
 import cpu/filters
 import cpu/simd512
@@ -68,7 +67,6 @@ pub fn pack<words>(dots: [u8], row_size: Size, edit stream: List<u8>) -> Size {
 simd fn Changed.find(edit self, dots: [u8], row_size: Size, rows: Size) {
   require blocks.fits<words>(row_size), rows <= max_rows
 
-  hint.no_inline()
   inside = Marks<words, 1>.whole_row(row_size)
   var above = blocks.load<words>(dots, 0), start = 0, count = 0, flags: u64 = 0
   for number in 0..rows {
@@ -96,7 +94,6 @@ simd fn Changed.find(edit self, dots: [u8], row_size: Size, rows: Size) {
 simd fn Changed.search(edit self, row_size: Size) {
   require blocks.fits<words>(row_size), @count <= max_rows
 
-  hint.no_inline()
   inside = Marks<words, group>.whole_row(row_size)
   var too_long: u64 = 0
   for number in 0..@count.ceil_div(group) {
@@ -137,7 +134,6 @@ inline fn Changed.likeness<words, rows>(
 simd fn Changed.write(self, dots: [u8], row_size: Size, rows: Size, edit packed: [u8]) -> Size {
   require blocks.fits<words>(row_size), @count <= max_rows
 
-  hint.no_inline()
   copies = [Header { kind: :above, count: row_size }.byte(); max_rows]
   var done = 0, size = 0
   for r in 0..@count {

@@ -4,7 +4,6 @@
 // first word into the second. This works out where the limit forces a break, and plans the row
 // again with that break in it.
 
-import hint
 import ./marks { Marks }
 import ./packet { Kind }
 import ./plan { Likeness, Plan }
@@ -37,8 +36,6 @@ pub inline fn find<words>(
 
 // Returns the cheapest packets that fit the limit.
 pub simd fn LongPacket.avoid<words>(self, row: Likeness<words, 1>) -> Plan<words, 1> {
-  hint.no_inline()
-
   if @is_literal { return break_literal(row, @end) }
   covered = Marks<words, 1>.below(@end).without(Marks<words, 1>.below(@start))
   break_repeat(row, Run {

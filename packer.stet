@@ -1,7 +1,6 @@
 // Finds the cheapest packets for each row, by dynamic programming over its positions. Rows of up to
 // 128 bytes go to vector_packer.stet, and wider ones are searched here, a position at a time.
 
-import hint
 import ./packet { Header, Kind, RowSize }
 import ./vector_packer
 
@@ -48,7 +47,6 @@ pub fn Packer.pack(edit self, dots: [u8], edit stream: List<u8>) fails PartialRo
 }
 
 fn Packer.pack_rows(edit self, dots: [u8], edit stream: List<u8>) fails PartialRow {
-  hint.no_inline()
   extra_bytes = dots.size % @row_size
   if extra_bytes > 0 { fail PartialRow { extra_bytes } }
   if dots.is_empty() { return }

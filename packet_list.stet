@@ -3,7 +3,6 @@
 // Offsets and columns here count from the stretch's start, and wrap at 256 so that they fit in a
 // lane. Only their differences within one row are ever used.
 
-import hint
 import lanes { Lanes }
 import masks
 import ./blocks { Block, pick }
@@ -32,8 +31,6 @@ pub data PacketList {
 // those blocks have. The last packet may be cut short.
 pub simd fn PacketList.read(edit self, stream: [u8]) -> Size {
   claim @count <= result <= min(stream.size, longest_stretch)
-
-  hint.no_inline()
 
   // Every lane of `entry` says where the block's first header is.
   var count = 0, start = 0, entry = [u8(0); 64]

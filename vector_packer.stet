@@ -1,6 +1,5 @@
 // Packs rows of up to 128 bytes, which is 1,024 dots. Each takes `words` blocks of 64 bytes.
 
-import hint
 import cpu/simd512
 import ./batch
 import ./blocks { Block }
@@ -17,7 +16,6 @@ const fewest_for_batch = 16
 pub fn pack<words>(dots: [u8], row_size: Size, edit above: List<u8>, edit stream: List<u8>) {
   require blocks.fits<words>(row_size)
 
-  hint.no_inline()
   if above.is_empty() {
     // A first row can't copy, so it's given a row above that matches none of its bytes.
     above.grow_to(64 * words, 0)
@@ -65,7 +63,6 @@ simd fn pack_long_row<words>(
 ) {
   require blocks.fits<words>(dots.size), above.size == 64 * words
 
-  hint.no_inline()
   row = blocks.load_rest<words>(dots, 0)
   same = blocks.equal(row, blocks.load<words>(above, 0))
   write(packet.avoid(likeness(dots, row, same)), row, dots.size, edit above, edit stream)

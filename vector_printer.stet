@@ -3,7 +3,6 @@
 // It never refuses anything. It stops at the first row that's bad or that it can't take, and leaves
 // that one to printer.stet.
 
-import hint
 import lanes { Lanes }
 import masks
 import cpu/simd
@@ -31,7 +30,6 @@ pub fn print(stream: [u8], edit row: [u8], edit paper: List<u8>) -> Progress {
 
   claim result.printed <= stream.size
 
-  hint.no_inline()
   var packets = PacketList {}
   listed = packets.read(stream)
   printed = if row.size <= 64 {
@@ -56,7 +54,6 @@ simd fn print_rows<words>(
 
   claim result <= stream.size
 
-  hint.no_inline()
   size = u8(above.size)
   whole_copy = Header { kind: :above, count: size }.byte()
   var row = blocks.load_rest<words>(above, 0), place = Place {}
