@@ -68,20 +68,20 @@ simd fn Changed.find(edit self, dots: [u8], row_size: Size, rows: Size) {
   require blocks.fits<words>(row_size), rows <= max_rows
 
   inside = Marks<words, 1>.whole_row(row_size)
-  var above = blocks.load<words>(dots, 0), start = 0, count = 0, flags: u64 = 0
+  var above = blocks.load_row<words>(dots, 0), start = 0, count = 0, flags: u64 = 0
   for number in 0..rows {
     invariant 0 <= count <= number
 
     dots.prefetch(start + read_ahead)
     start += row_size
     window = dots[start..start + 64 * words + 1]
-    row = blocks.load<words>(window, 0)
+    row = blocks.load_row<words>(window, 0)
     same = blocks.equal(row, above)
     above = row
 
     // Every row is noted, and the next one overwrites it if it hasn't changed.
     @same.set_part(count, same)
-    @joins.set_part(count, blocks.equal(row, blocks.load<words>(window, 1)))
+    @joins.set_part(count, blocks.equal(row, blocks.load_row<words>(window, 1)))
     has_changed = Int(not inside.without(same).is_empty())
     count += has_changed
     flags |= u64(has_changed) << number
@@ -142,9 +142,10 @@ simd fn Changed.write(self, dots: [u8], row_size: Size, rows: Size, edit packed:
     size += number - done
     done = number + 1
 
-    @layouts.row(r).write(blocks.load<words>(dots, number * row_size), row_size, (bytes, kept) => {
-      size = filters.append_selected_u8(bytes, kept, edit packed, size)
-    })
+    @layouts.row(r)
+      .write(blocks.load_row<words>(dots, number * row_size), row_size, (bytes, kept) => {
+        size = filters.append_selected_u8(bytes, kept, edit packed, size)
+      })
   }
 
   lanes.store(edit packed, size, copies)

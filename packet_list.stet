@@ -3,9 +3,8 @@
 // Offsets and columns here count from the stretch's start, and wrap at 256 so that they fit in a
 // lane. Only their differences within one row are ever used.
 
-import lanes { Lanes }
 import masks
-import ./blocks { Block, pick }
+import ./blocks { Block, by_lane, pick }
 
 // The most bytes that are listed at once, and so the most packets.
 pub const longest_stretch = 2048
@@ -39,21 +38,21 @@ pub simd fn PacketList.read(edit self, stream: [u8]) -> Size {
 
     // The longest literal can pass over a whole block.
     if entry[0] < 64 {
-      bytes = Lanes<64>.load(stream, start)
-      next = Lanes<64>.from_fn(k => u8(k) +% length(bytes[k]))
+      bytes = blocks.load(stream, start)
+      next = by_lane(k => u8(k) +% length(bytes[k]))
 
       // Any byte could be a header, so each points to the one that would follow it, or to itself if
       // it would be the block's last. Doubling those jumps takes lane k to the kth real header.
-      var jump = Lanes<64>.from_fn(k => if next[k] < 64 { next[k] } else { u8(k) }), at = entry
+      var jump = by_lane(k => if next[k] < 64 { next[k] } else { u8(k) }), at = entry
       for level in 0..6 {
         further = pick(jump, at)
-        at = Lanes<64>.from_fn(k => if (k >> level) & 1 == 1 { further[k] } else { at[k] })
+        at = by_lane(k => if (k >> level) & 1 == 1 { further[k] } else { at[k] })
         jump = pick(jump, jump)
       }
 
       nexts = pick(next, at)
-      lanes.store(edit @headers, count, pick(bytes, at))
-      lanes.store(edit @nexts, count, Lanes<64>.from_fn(k => nexts[k] +% u8.wrap(start)))
+      blocks.store(edit @headers, count, pick(bytes, at))
+      blocks.store(edit @nexts, count, by_lane(k => nexts[k] +% u8.wrap(start)))
 
       // The first lane is a packet, and so is each that follows one that ends inside the block.
       count += ((masks.bitmask_x64(k => nexts[k] < 64) <<% 1) | 1).count_ones()
@@ -62,7 +61,7 @@ pub simd fn PacketList.read(edit self, stream: [u8]) -> Size {
       entry = pick(next, pick(jump, entry))
     }
 
-    entry = Lanes<64>.from_fn(k => entry[k] -% 64)
+    entry = by_lane(k => entry[k] -% 64)
     start += 64
   }
 
@@ -74,23 +73,23 @@ pub simd fn PacketList.read(edit self, stream: [u8]) -> Size {
 inline fn PacketList.add_columns(edit self) {
   var column = [u8(0); 64]
   for first in 0..@count by 64 {
-    headers = Lanes<64>.load(@headers, first)
-    totals = running_totals(Lanes<64>.from_fn(k => covered(headers[k])))
-    ends = Lanes<64>.from_fn(k => column[k] +% totals[k])
+    headers = blocks.load(@headers, first)
+    totals = running_totals(by_lane(k => covered(headers[k])))
+    ends = by_lane(k => column[k] +% totals[k])
     column = pick(ends, [63; 64])
 
-    nexts = Lanes<64>.load(@nexts, first)
-    sources = Lanes<64>.from_fn(k => nexts[k] -% if is_literal(headers[k]) { ends[k] } else { 1 })
-    lanes.store(edit @ends, first, ends)
-    lanes.store(edit @sources, first, sources)
+    nexts = blocks.load(@nexts, first)
+    sources = by_lane(k => nexts[k] -% if is_literal(headers[k]) { ends[k] } else { 1 })
+    blocks.store(edit @ends, first, ends)
+    blocks.store(edit @sources, first, sources)
   }
 }
 
 inline fn running_totals(counts: Block) -> Block {
   var totals = counts
   for level in 0..6 {
-    earlier = Lanes<64>.from_fn(k => if k >= 1 << level { totals[k - (1 << level)] } else { 0 })
-    totals = Lanes<64>.from_fn(k => totals[k] +% earlier[k])
+    earlier = by_lane(k => if k >= 1 << level { totals[k - (1 << level)] } else { 0 })
+    totals = by_lane(k => totals[k] +% earlier[k])
   }
 
   totals

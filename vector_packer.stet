@@ -40,7 +40,7 @@ pub simd fn pack_row<words>(dots: [u8], edit above: [u8], edit stream: List<u8>)
 
   row = blocks.load_rest<words>(dots, 0)
   inside = Marks<words, 1>.whole_row(dots.size)
-  same = blocks.equal(row, blocks.load<words>(above, 0))
+  same = blocks.equal(row, blocks.load_row<words>(above, 0))
   if inside.without(same).is_empty() {
     return stream.push(Header { kind: :above, count: dots.size }.byte())
   }
@@ -64,7 +64,7 @@ simd fn pack_long_row<words>(
   require blocks.fits<words>(dots.size), above.size == 64 * words
 
   row = blocks.load_rest<words>(dots, 0)
-  same = blocks.equal(row, blocks.load<words>(above, 0))
+  same = blocks.equal(row, blocks.load_row<words>(above, 0))
   write(packet.avoid(likeness(dots, row, same)), row, dots.size, edit above, edit stream)
 }
 
@@ -84,7 +84,7 @@ inline fn write<words>(
   edit above: [u8],
   edit stream: List<u8>,
 ) {
-  blocks.store(edit above, 0, row)
+  blocks.store_row(edit above, row)
   layout.of(packets, Marks<words, 1>.whole_row(row_size)).write(row, row_size, (bytes, kept) => {
     size = stream.size + kept.count_ones()
     stream.extend(simd512.compress_u8x64(bytes, kept))

@@ -3,11 +3,8 @@
 // It never refuses anything. It stops at the first row that's bad or that it can't take, and leaves
 // that one to printer.stet.
 
-import lanes { Lanes }
 import masks
-import cpu/simd
-import cpu/simd512
-import ./blocks { Block, pick }
+import ./blocks { Block, by_lane, pick }
 import ./packet { Header }
 import ./packet_list { PacketList, is_copy, is_literal, longest_stretch }
 
@@ -30,14 +27,16 @@ pub fn print(stream: [u8], edit row: [u8], edit paper: List<u8>) -> Progress {
 
   claim result.printed <= stream.size
 
-  var packets = PacketList {}
+  var packets = PacketList {}, padded = [u8(0); widest_row]
   listed = packets.read(stream)
+  padded[..row.size].copy_from(row)
   printed = if row.size <= 64 {
-    print_rows<1>(stream, packets, edit row, edit paper)
+    print_rows<1>(stream, packets, row.size, edit padded, edit paper)
   } else {
-    print_rows<2>(stream, packets, edit row, edit paper)
+    print_rows<2>(stream, packets, row.size, edit padded, edit paper)
   }
 
+  row.copy_from(padded[..row.size])
   Progress { printed, listed }
 }
 
@@ -47,16 +46,17 @@ data Place { packet: Size = 0, offset: Size = 0, column: u8 = 0 }
 simd fn print_rows<words>(
   stream: [u8],
   packets: PacketList,
-  edit above: [u8],
+  row_size: Size,
+  edit above: [u8; widest_row],
   edit paper: List<u8>,
 ) -> Size {
-  require blocks.fits<words>(above.size), packets.count <= longest_stretch
+  require blocks.fits<words>(row_size), packets.count <= longest_stretch
 
   claim result <= stream.size
 
-  size = u8(above.size)
+  size = u8(row_size)
   whole_copy = Header { kind: :above, count: size }.byte()
-  var row = blocks.load_rest<words>(above, 0), place = Place {}
+  var row = blocks.load_row<words>(above, 0), place = Place {}
 
   // The second test follows from the first, but it keeps any slip in the list from being a panic.
   while place.packet < packets.count and place.offset < stream.size {
@@ -65,7 +65,7 @@ simd fn print_rows<words>(
       place.offset += 1
     } else {
       // The first packet to reach the row's end can't have wrapped, and has to stop exactly there.
-      ends = Lanes<64>.load(packets.ends, place.packet)
+      ends = blocks.load(packets.ends, place.packet)
       reach_end = masks.bitmask_x64(k => ends[k] -% place.column >= size)
       last = place.packet + reach_end.trailing_zeros()
       if reach_end == 0 or last >= packets.count or packets.ends[last] -% place.column != size {
@@ -75,12 +75,13 @@ simd fn print_rows<words>(
       in_row = reach_end ^ (reach_end - 1)
       length = packets.nexts[last] -% u8.wrap(place.offset)
       if last - place.packet < 16 and length <= 64 and place.offset + 64 <= stream.size {
-        bytes = Lanes<64>.load(stream, place.offset)
+        bytes = blocks.load(stream, place.offset)
         decode<words, 16>(packets, place, in_row, edit row, at => pick(bytes, at))
       } else if length <= 128 and place.offset + 128 <= stream.size {
-        bytes = blocks.load<2>(stream, place.offset)
+        bytes = blocks.load_row<2>(stream, place.offset)
         decode<words, 64>(packets, place, in_row, edit row, at => {
-          simd512.permute2_u8x64(bytes[0], bytes[1], at)
+          (low, high) = (pick(bytes[0], at), pick(bytes[1], at))
+          by_lane(k => if at[k] & 64 == 0 { low[k] } else { high[k] })
         })
       } else {
         break
@@ -96,7 +97,7 @@ simd fn print_rows<words>(
     paper.truncate(end)
   }
 
-  blocks.store_rest(edit above, row)
+  blocks.store_row(edit above, row)
   place.offset
 }
 
@@ -109,26 +110,22 @@ inline fn decode<words, most>(
   edit row: [Block; words],
   fetch: fn(Block) -> Block,
 ) {
-  headers = tiled<most>(packets.headers, place.packet)
-  all_sources = tiled<most>(packets.sources, place.packet)
-  sources = Lanes<64>.from_fn(k => all_sources[k] -% u8.wrap(place.offset))
+  headers = blocks.load(packets.headers, place.packet)
+  all_sources = blocks.load(packets.sources, place.packet)
+  sources = by_lane(k => all_sources[k] -% u8.wrap(place.offset))
 
   // The next row's packets are taken to end beyond every column, so that the ends are in order.
-  in_tiles = if most == 16 { in_row *% 0x0001_0001_0001_0001 } else { in_row }
-  all_ends = tiled<most>(packets.ends, place.packet)
-  ends = Lanes<64>.from_fn(k => {
-    if (in_tiles >> k) & 1 == 1 { all_ends[k] -% place.column } else { widest_row }
-  })
+  all_ends = blocks.load(packets.ends, place.packet)
+  ends = by_lane(k => if (in_row >> k) & 1 == 1 { all_ends[k] -% place.column } else { 255 })
 
   for w in 0..words {
     packet = packets_at<most>(ends, 64 * w)
-    header = look_up<most>(headers, packet)
-    source = look_up<most>(sources, packet)
-    sent = fetch(Lanes<64>.from_fn(k => {
+    (header, source) = (look_up<most>(headers, packet), look_up<most>(sources, packet))
+    sent = fetch(by_lane(k => {
       if is_literal(header[k]) { source[k] +% (place.column +% u8(64 * w + k)) } else { source[k] }
     }))
 
-    row[w] = Lanes<64>.from_fn(k => if is_copy(header[k]) { row[w][k] } else { sent[k] })
+    row[w] = by_lane(k => if is_copy(header[k]) { row[w][k] } else { sent[k] })
   }
 }
 
@@ -139,23 +136,19 @@ inline fn packets_at<most>(ends: Block, first: Int) -> Block {
     step = u8(1 << level)
     if step >= most { continue }
 
-    // A shuffle gives 0 for a negative index, so this is `step` if the packet ends after the
-    // column.
     end = look_up<most>(ends, packet)
-    back = simd.shuffle_u8x64([step; 64], Lanes<64>.from_fn(k => end[k] -% u8(first + k + 1)))
-    packet = Lanes<64>.from_fn(k => packet[k] +% (step - step / 2) -% back[k])
+    packet = by_lane(k => {
+      lower = packet[k] -% step / 2
+      if end[k] <= u8(first + k) { lower +% step } else { lower }
+    })
   }
 
   packet
 }
 
-// Fills a block with copies of `size` bytes. Sixteen can then be read by a shuffle, which is
-// faster.
-inline fn tiled<size>(bytes: [u8], at: Size) -> Block {
-  tile = Lanes<size>.load(bytes, at)
-  Lanes<64>.from_fn(k => tile[k % size])
-}
-
-inline fn look_up<size>(tiles: Block, at: Block) -> Block {
-  if size == 16 { simd.shuffle_u8x64(tiles, at) } else { pick(tiles, at) }
+// Without AVX-512, reading from 16 lanes is several times quicker than from 64.
+inline fn look_up<most>(block: Block, at: Block) -> Block {
+  var first = [u8(0); most]
+  for k in 0..most { first[k] = block[k] }
+  by_lane(k => first[Int(at[k] & u8(most - 1))])
 }
