@@ -1,14 +1,11 @@
 // Packs up to 64 rows in three passes, so that the search can take eight rows at a time.
 
-import lanes { Lanes }
-import cpu/filters
-import cpu/simd512
 import ./blocks
-import ./layout { Layout }
 import ./long_packet
 import ./marks { Marks }
 import ./packet { Header }
-import ./plan { Likeness }
+import ./plan { Likeness, Plan }
+import ./writing { margin }
 
 const max_rows = 64
 
@@ -27,8 +24,7 @@ data Changed<words> {
   numbers: [u8; max_rows],
   same: Marks<words, max_rows>,
   joins: Marks<words, max_rows>,
-  open: Marks<words, max_rows>,
-  layouts: Layout<words, max_rows>,
+  plans: Plan<words, max_rows>,
 }
 
 // Packs rows from the second on, and returns where it stopped. It reads whole blocks, so it leaves
@@ -37,19 +33,12 @@ pub fn pack<words>(dots: [u8], row_size: Size, edit stream: List<u8>) -> Size {
   require blocks.fits<words>(row_size)
 
   empty = Marks<words, max_rows>.empty()
-  layouts = Layout<words, max_rows>.empty()
-  var changed = Changed {
-    count: 0,
-    numbers: [0; max_rows],
-    same: empty,
-    joins: empty,
-    open: empty,
-    layouts,
-  }
+  plans = Plan<words, max_rows>.empty()
+  var changed = Changed { count: 0, numbers: [0; max_rows], same: empty, joins: empty, plans }
 
-  // A row takes at most a byte more for each block, and a block can be stored after the last row.
-  var packed = [u8(0); max_rows * 65 * words + 64]
-  var start = row_size, rows_left = (dots.size - 64 * words - 1) / row_size
+  // A row takes at most a byte more for each block.
+  var packed = [u8(0); max_rows * 65 * words + margin]
+  var start = row_size, rows_left = (dots.size - 64 * words - margin) / row_size
   while rows_left > 0 {
     rows = min(rows_left, max_rows)
     changed.find(dots[start - row_size..], row_size, rows)
@@ -68,7 +57,7 @@ simd fn Changed.find(edit self, dots: [u8], row_size: Size, rows: Size) {
   require blocks.fits<words>(row_size), rows <= max_rows
 
   inside = Marks<words, 1>.whole_row(row_size)
-  var above = blocks.load_row<words>(dots, 0), start = 0, count = 0, flags: u64 = 0
+  var above = blocks.load_row<words>(dots, 0), start = 0, count = 0
   for number in 0..rows {
     invariant 0 <= count <= number
 
@@ -82,13 +71,11 @@ simd fn Changed.find(edit self, dots: [u8], row_size: Size, rows: Size) {
     // Every row is noted, and the next one overwrites it if it hasn't changed.
     @same.set_part(count, same)
     @joins.set_part(count, blocks.equal(row, blocks.load_row<words>(window, 1)))
-    has_changed = Int(not inside.without(same).is_empty())
-    count += has_changed
-    flags |= u64(has_changed) << number
+    @numbers[count] = u8(number)
+    count += Int(not inside.without(same).is_empty())
   }
 
   @count = count
-  @numbers = simd512.compress_u8x64(Lanes<64>.from_fn(k => u8(k)), flags)
 }
 
 simd fn Changed.search(edit self, row_size: Size) {
@@ -99,8 +86,7 @@ simd fn Changed.search(edit self, row_size: Size) {
   for number in 0..@count.ceil_div(group) {
     first = group * number
     packets = plan.cheapest(@likeness(first, inside), Marks<words, group>.empty())
-    @layouts.set_part(first, layout.of(packets, inside))
-    if words > 1 { @open.set_part(first, packets.open) }
+    @plans.set_part(first, packets)
 
     var flags: u8 = 0
     for r in 0..group {
@@ -114,11 +100,8 @@ simd fn Changed.search(edit self, row_size: Size) {
   while too_long.trailing_zeros() < @count {
     r = too_long.trailing_zeros()
     too_long &= too_long - 1
-    one = Marks<words, 1>.whole_row(row_size)
-    row = @layouts.row(r)
-    open: Marks<words, 1> = @open.part(r)
-    packet = long_packet.find(row.starts.plus(one.others()), row.literal, open)
-    @layouts.set_part(r, layout.of(packet.avoid(@likeness(r, one)), one))
+    row = @likeness(r, Marks<words, 1>.whole_row(row_size))
+    @plans.set_part(r, long_packet.find(@plans.row(r)).avoid(row))
   }
 }
 
@@ -138,16 +121,14 @@ simd fn Changed.write(self, dots: [u8], row_size: Size, rows: Size, edit packed:
   var done = 0, size = 0
   for r in 0..@count {
     number = Int(@numbers[r])
-    lanes.store(edit packed, size, copies)
+    blocks.store(edit packed, size, copies)
     size += number - done
     done = number + 1
 
-    @layouts.row(r)
-      .write(blocks.load_row<words>(dots, number * row_size), row_size, (bytes, kept) => {
-        size = filters.append_selected_u8(bytes, kept, edit packed, size)
-      })
+    row = dots[number * row_size..][..64 * words + margin]
+    size = writing.write(@plans.row(r), row, row_size, edit packed, size)
   }
 
-  lanes.store(edit packed, size, copies)
+  blocks.store(edit packed, size, copies)
   size + rows - done
 }

@@ -1,6 +1,5 @@
 // Bytes as vectors of 64 lanes. In a `simd fn`, each of these loops becomes an instruction or two.
 
-import lanes { Lanes }
 import masks
 import ./marks { Marks }
 
@@ -41,13 +40,4 @@ pub inline fn store_row<words>(edit bytes: [u8], row: [Block; words]) {
 
 pub inline fn equal<words>(a: [Block; words], b: [Block; words]) -> Marks<words, 1> {
   Marks<words, 1>.by_word((w, _) => masks.bitmask_x64(k => a[w][k] == b[w][k]))
-}
-
-// Reads all of `bytes` from `at` on, and pads the last block with zeros.
-pub inline fn load_rest<words>(bytes: [u8], at: Int) -> [Block; words] {
-  var row = [[u8(0); 64]; words]
-  for w in 0..words - 1 { row[w] = load(bytes, at + 64 * w) }
-  last = at + 64 * (words - 1)
-  row[words - 1] = Lanes<64>.load_partial(bytes, last, bytes.size - last)
-  row
 }

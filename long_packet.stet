@@ -23,15 +23,16 @@ pub inline fn is_in<words, rows>(packets: Plan<words, rows>, r: Int) -> Bool {
 // The packet that's too long, and whether the position after it is open.
 pub data LongPacket { start: Int, end: Int, is_literal: Bool, is_next_open: Bool }
 
-// Takes those parts of the row's plan.
-pub inline fn find<words>(
-  starts: Marks<words, 1>,
-  literal: Marks<words, 1>,
-  open: Marks<words, 1>,
-) -> LongPacket {
+pub inline fn find<words>(packets: Plan<words, 1>) -> LongPacket {
   first_word = Marks<words, 1>.below(64)
-  (start, end) = (starts.within(first_word).last(), starts.without(first_word).first())
-  LongPacket { start, end, is_literal: literal.has(63), is_next_open: open.has(end) }
+  start = packets.starts.within(first_word).last()
+  end = packets.starts.without(first_word).first()
+  LongPacket {
+    start,
+    end,
+    is_literal: packets.literal.has(63),
+    is_next_open: packets.open.has(end),
+  }
 }
 
 // Returns the cheapest packets that fit the limit.

@@ -1,7 +1,5 @@
 // Sets of positions in a row, with one bit for each of the row's bytes.
 
-import cpu/simd
-
 // One set for each of several rows, so that a vector instruction can work on them all. Position
 // `at` of row `r` is bit `at % 64` of `bits[at / 64][r]`.
 pub data Marks<words, rows> { bits: [[u64; rows]; words] }
@@ -101,38 +99,23 @@ pub inline fn Marks.spread_right(self, through: Marks<words, rows>) -> Marks<wor
   Marks { bits }
 }
 
-// The same, but to the left, which no carry does.
+// The same, but to the left, which no carry does. It goes 1 position, then 2, and so on up to 32.
 pub inline fn Marks.spread_left(self, through: Marks<words, rows>) -> Marks<words, rows> {
   var bits = @bits
   for w in reverse 0..words {
     for r in 0..rows {
-      path = through.bits[w][r]
-      seeds = bits[w][r] | if w + 1 < words { path & (bits[w + 1][r] <<% 63) } else { 0 }
-      bits[w][r] = if rows == 1 { fill_gaps(seeds, path) } else { double_steps(seeds, path) }
+      var path = through.bits[w][r]
+      var marked = bits[w][r] | if w + 1 < words { path & (bits[w + 1][r] <<% 63) } else { 0 }
+      for step in 0..6 {
+        marked |= path & (marked >> (1 << step))
+        path &= path >> (1 << step)
+      }
+
+      bits[w][r] = marked
     }
   }
 
   Marks { bits }
-}
-
-// Spreads left by taking one bit from the right end of each gap, and carrying it in from the left
-// end. It has fewer steps than `double_steps`, but they have no vector instructions.
-inline fn fill_gaps(seeds: u64, path: u64) -> u64 {
-  gaps = path & ~seeds
-  is_reached = simd.extract_bits(seeds >> 1, gaps & ~(gaps >> 1))
-  left_ends = simd.deposit_bits(is_reached, gaps & ~(gaps <<% 1))
-  seeds | (gaps & ~(gaps +% left_ends))
-}
-
-// Spreads left by 1 position, then by 2, and so on up to 32.
-inline fn double_steps(seeds: u64, path: u64) -> u64 {
-  var marked = seeds, clear = path
-  for step in 0..6 {
-    marked |= clear & (marked >> (1 << step))
-    clear &= clear >> (1 << step)
-  }
-
-  marked
 }
 
 // The rest ask about the first row's set, and are meant for where that's the only one.

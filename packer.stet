@@ -33,12 +33,12 @@ pub fn Packer.new(row_size: RowSize) -> Packer { Packer { row_size } }
 // Appends the packets for any number of whole rows to `stream`. If it fails, nothing has changed.
 pub fn Packer.pack(edit self, dots: [u8], edit stream: List<u8>) fails PartialRow {
   // A till that sends each row as it's drawn comes this way, so it's kept short.
-  if dots.size == @row_size {
-    if @above.size == 64 {
+  if dots.size == @row_size and not @above.is_empty() {
+    if dots.size <= 64 {
       return vector_packer.pack_row<1>(dots, edit @above, edit stream)
     }
 
-    if @above.size == 128 {
+    if dots.size <= 128 {
       return vector_packer.pack_row<2>(dots, edit @above, edit stream)
     }
   }

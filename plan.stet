@@ -49,6 +49,27 @@ pub data Plan<words, rows> {
   open: Marks<words, rows>,
 }
 
+pub inline fn Plan.empty() -> Plan<words, rows> {
+  empty = Marks<words, rows>.empty()
+  Plan { starts: empty, literal: empty, repeat: empty, open: empty }
+}
+
+pub inline fn Plan.row(self, r: Int) -> Plan<words, 1> {
+  Plan {
+    starts: @starts.part(r),
+    literal: @literal.part(r),
+    repeat: @repeat.part(r),
+    open: @open.part(r),
+  }
+}
+
+pub inline fn Plan.set_part<words, rows, count>(edit self, first: Int, part: Plan<words, count>) {
+  @starts.set_part(first, part.starts)
+  @literal.set_part(first, part.literal)
+  @repeat.set_part(first, part.repeat)
+  @open.set_part(first, part.open)
+}
+
 // Returns the cheapest packets, as if they could be of any length. A tie goes to the longest copy,
 // or else the longest repeat, or else the shortest literal. The positions in `closed` are taken not
 // to be open.

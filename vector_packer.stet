@@ -1,24 +1,24 @@
 // Packs rows of up to 128 bytes, which is 1,024 dots. Each takes `words` blocks of 64 bytes.
 
-import cpu/simd512
+import masks
 import ./batch
-import ./blocks { Block }
-import ./layout
-import ./long_packet { LongPacket }
+import ./blocks
+import ./long_packet
 import ./marks { Marks }
 import ./packet { Header }
-import ./plan { Likeness, Plan }
+import ./plan { Likeness }
+import ./writing { margin }
 
 // With fewer rows than this, a batch takes longer to set up than it saves.
 const fewest_for_batch = 16
 
-// Packs one or more whole rows. `above` is the previous row, padded to whole blocks, or is empty.
+// Packs one or more whole rows. `above` is the previous row, with padding, or is empty.
 pub fn pack<words>(dots: [u8], row_size: Size, edit above: List<u8>, edit stream: List<u8>) {
   require blocks.fits<words>(row_size)
 
   if above.is_empty() {
     // A first row can't copy, so it's given a row above that matches none of its bytes.
-    above.grow_to(64 * words, 0)
+    above.grow_to(64 * words + margin, 0)
     for at in 0..row_size { above[at] = ~dots[at] }
   }
 
@@ -35,59 +35,67 @@ pub fn pack<words>(dots: [u8], row_size: Size, edit above: List<u8>, edit stream
   }
 }
 
+// An unchanged row needs no search, since a copy is both the cheapest packet and the longest.
 pub simd fn pack_row<words>(dots: [u8], edit above: [u8], edit stream: List<u8>) {
-  require blocks.fits<words>(dots.size), above.size == 64 * words
+  require blocks.fits<words>(dots.size), above.size == 64 * words + margin
 
-  row = blocks.load_rest<words>(dots, 0)
-  inside = Marks<words, 1>.whole_row(dots.size)
-  same = blocks.equal(row, blocks.load_row<words>(above, 0))
-  if inside.without(same).is_empty() {
-    return stream.push(Header { kind: :above, count: dots.size }.byte())
+  same = equal<words>(dots, above[..dots.size])
+  if Marks<words, 1>.whole_row(dots.size).without(same).is_empty() {
+    stream.push(Header { kind: :above, count: dots.size }.byte())
+  } else {
+    search_row(dots, same, edit above, edit stream)
   }
-
-  packets = plan.cheapest(likeness(dots, row, same), Marks<words, 1>.empty())
-  if long_packet.is_in(packets, 0) {
-    packet = long_packet.find(packets.starts, packets.literal, packets.open)
-    return pack_long_row<words>(dots, packet, edit above, edit stream)
-  }
-
-  write(packets, row, dots.size, edit above, edit stream)
 }
 
-// This starts again from the bytes, so that `pack_row` can keep all its marks in registers.
-simd fn pack_long_row<words>(
+simd fn search_row<words>(
   dots: [u8],
-  packet: LongPacket,
-  edit above: [u8],
-  edit stream: List<u8>,
-) {
-  require blocks.fits<words>(dots.size), above.size == 64 * words
-
-  row = blocks.load_rest<words>(dots, 0)
-  same = blocks.equal(row, blocks.load_row<words>(above, 0))
-  write(packet.avoid(likeness(dots, row, same)), row, dots.size, edit above, edit stream)
-}
-
-inline fn likeness<words>(
-  dots: [u8],
-  row: [Block; words],
   same: Marks<words, 1>,
-) -> Likeness<words, 1> {
-  joins = blocks.equal(row, blocks.load_rest<words>(dots, 1))
-  Likeness { same, joins }.confined(Marks<words, 1>.whole_row(dots.size))
-}
-
-inline fn write<words>(
-  packets: Plan<words, 1>,
-  row: [Block; words],
-  row_size: Size,
   edit above: [u8],
   edit stream: List<u8>,
 ) {
-  blocks.store_row(edit above, row)
-  layout.of(packets, Marks<words, 1>.whole_row(row_size)).write(row, row_size, (bytes, kept) => {
-    size = stream.size + kept.count_ones()
-    stream.extend(simd512.compress_u8x64(bytes, kept))
-    stream.truncate(size)
-  })
+  require blocks.fits<words>(dots.size), above.size == 64 * words + margin
+
+  joins = equal<words>(dots[..dots.size - 1], dots[1..])
+  row = Likeness { same, joins }.confined(Marks<words, 1>.whole_row(dots.size))
+  keep<words>(dots, edit above)
+
+  var packets = plan.cheapest(row, Marks<words, 1>.empty())
+  if long_packet.is_in(packets, 0) { packets = long_packet.find(packets).avoid(row) }
+
+  // The payloads are taken from `above`, because that has a margin.
+  start = stream.size
+  stream.extend([u8(0); 65 * words + margin])
+  size = writing.write(packets, above, dots.size, edit stream[start..], 0)
+  stream.truncate(start + size)
+}
+
+// A lone row has nothing after it that could be read. So these two take it 32 bytes at a time, and
+// the last 32 overlap the others.
+
+inline fn keep<words>(dots: [u8], edit above: [u8]) {
+  if dots.size < 32 { return above[..dots.size].copy_from(dots) }
+  for i in 0..2 * words {
+    at = min(32 * i, dots.size - 32)
+    above[at..at + 32].copy_from(dots[at..at + 32])
+  }
+}
+
+inline fn equal<words>(a: [u8], b: [u8]) -> Marks<words, 1> {
+  size = a.size
+  var low: u64 = 0, high: u64 = 0
+  if words > 1 {
+    low = equal_at(a, b, 0) | (equal_at(a, b, 32) << 32)
+    last = equal_at(a, b, size - 32)
+    high = if size > 96 { equal_at(a, b, 64) | (last << (size - 96)) } else { last >> (96 - size) }
+  } else if size >= 32 {
+    low = equal_at(a, b, 0) | (equal_at(a, b, size - 32) << (size - 32))
+  } else {
+    for at in 0..size { low |= u64(Int(a[at] == b[at])) << at }
+  }
+
+  Marks<words, 1>.by_word((w, _) => if w == 0 { low } else { high })
+}
+
+inline fn equal_at(a: [u8], b: [u8], at: Int) -> u64 {
+  masks.bitmask_x32(k => a[at + k] == b[at + k])
 }
