@@ -56,19 +56,31 @@ A row is a series of packets that fill it exactly, and rows follow each other wi
 The rows before the bad one stay printed. To carry on, pack the remaining rows afresh, with `pack` or a new Packer.
 
 ## Speed
-Packing takes time in proportion to the bytes, however wide the rows are. On one core, 100,000 rows of receipts (384 dots wide) pack in about 15 ms. The slowest input that was tried, 100,000 rows of speckle 576 dots wide, takes about 90 ms. test/full_size.stet measures both.
+bench/day.stet is a busy shop's day: 100,000 rows of receipts, half 384 dots wide and half 576, with three receipts in four packed whole and the rest a row at a time.
+
+    $ stet build bench/day.stet -o tmp/day && tmp/day
+
+| One core of a Xeon | Packing | Printing | The day |
+|-|-|-|-|
+| With AVX-512 | 2.2 ms | 1.2 ms | 3.4 ms |
+| With only AVX2 | 2.4 ms | 4.5 ms | 6.9 ms |
+
+Rows of up to 1,024 dots are searched and decoded by vector code, with under 20 KB of scratch space on the stack. plan.stet explains the search. The code is much slower where vectors are emulated, as in a development build or JavaScript.
+
+Wider rows are searched a position at a time, at up to 15 ns a byte, so the time is in proportion to the bytes however wide they are. test/full_size.stet times those, and noise and other hard cases.
 
 ## What's proved
-These hold for every input, against a separate statement of the format in meaning.stet.
-- The printer accepts exactly the streams that follow the format. So it refuses every packet that's cut short or runs past its row's end.
-- It prints exactly the dots that the stream stands for, up to the first bad row, and never part of a row. It prints at most 128 bytes for each byte that it gets.
+These hold for every input.
 - `print` always ends, and no stream can make it panic, unless memory runs out or one printer has been sent more than 2^56 bytes.
+- It only adds a whole number of rows to the paper, even when it refuses a stream.
 - The time on the line is that of every byte received, rounded up to a microsecond, for any total up to a thousand years.
 - `pack` fails exactly when the dots don't divide into whole rows.
 
+The printer has two decoders. The plain one takes short streams, wide rows, and whatever the vector one leaves, and it's the only one that refuses. It's proved to accept exactly the rows that follow the format and to give exactly their dots, against a separate statement of the format in meaning.stet. The vector decoder's answers are only tested, and so are those of `print` and `unpack` as a whole.
+
 ## What's only tested
+- **The printer accepts exactly the streams that follow the format, and prints exactly their dots,** up to the first bad row, and at most 128 bytes for each byte that it gets. It's compared with meaning.stet, and with a plain printer on valid, cut and damaged streams. That includes the reason and the offset in a refusal.
 - **The printer ends up with the dots that were packed.** This is tried on generated pictures, on receipts, and at full size.
-- **No row has a shorter encoding.** Every row of up to seven bytes of two values, under every such row, is compared with every possible series of packets. At four bytes, the real printer is also given every shorter stream that could fit. Wide rows are compared with a plain version that tries every length of packet.
-- The reason and the offset in a refusal.
+- **No row has a shorter encoding.** Every row of up to seven bytes of two values, under every such row, is compared with every possible series of packets. At four bytes, the real printer is also given every shorter stream that could fit. Wide rows and receipts are compared, byte for byte, with a plain packer that tries every length of packet.
 
 The packer isn't proved free of panics, and some of its indexes and sums are checked at run time.
