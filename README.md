@@ -65,7 +65,7 @@ bench/day.stet is a busy shop's day: 100,000 rows of receipts, half 384 dots wid
 | With AVX-512 | 2.2 ms | 1.2 ms | 3.4 ms |
 | With only AVX2 | 2.4 ms | 4.5 ms | 6.9 ms |
 
-Rows of up to 1,024 dots are searched and decoded by vector code, with under 20 KB of scratch space on the stack. plan.stet explains the search. The code is much slower where vectors are emulated, as in a development build or JavaScript.
+Rows of up to 1,024 dots are searched and decoded by vector code, with at most about 20 KB of scratch space on the stack. plan.stet explains the search. The code is much slower where vectors are emulated, as in a development build or JavaScript.
 
 Wider rows are searched a position at a time, at up to 15 ns a byte, so the time is in proportion to the bytes however wide they are. test/full_size.stet times those, and noise and other hard cases.
 

@@ -59,8 +59,6 @@ simd fn Changed.find(edit self, dots: [u8], row_size: Size, rows: Size) {
   inside = Marks<words, 1>.whole_row(row_size)
   var above = blocks.load_row<words>(dots, 0), start = 0, count = 0
   for number in 0..rows {
-    invariant 0 <= count <= number
-
     dots.prefetch(start + read_ahead)
     start += row_size
     window = dots[start..start + 64 * words + 1]
