@@ -13,6 +13,6 @@
 6. A hundred thousand rows, each a few hundred dots wide, pack in seconds.
 
 ## Other rules
-- Where several encodings of a row are equally short, the choice is made from the left, and a copy is preferred to a repeat, and a repeat to a literal.
+- Where several encodings of a row are equally short, the choice is made from the left, and a copy is preferred to a repeat, and a repeat to a literal. Among packets of one kind, the longest copy, the longest repeat or the shortest literal wins.
 - A packet that both runs past its row's end and is cut short is refused as `:past_row_end`.
 - Every byte of a refused stream counts toward the time on the line, including those after the bad packet.

@@ -4,6 +4,8 @@ import random
 import rowpack
 import ../demo/picture { Roll }
 import ../demo/receipt
+import ./drawn { any_row_size, any_stream }
+import ./in_turn
 import ./plain { Printed }
 
 fn check(stream: [u8], row_size: rowpack.RowSize) {
@@ -18,59 +20,28 @@ fn check(stream: [u8], row_size: rowpack.RowSize) {
   expect copied == printed.dots.last_items(row_size)
 }
 
-// Adds a row of packets that each cover at most `longest` bytes.
-fn add_row(edit stream: List<u8>, row_size: Size, longest: Int, edit rng: random.Rng) {
-  is_first = stream.is_empty()
-  var room = row_size
-  while room > 0 {
-    kind = if is_first { rng.between(1, 2) } else { rng.below(3) }
-    most = min(min(room, longest), if kind == 0 { 128 } else { 64 })
-    count = if rng.below(2) == 0 { most } else { rng.between(1, most) }
-    stream.push(u8([0, 0x80, 0xc0][kind] + count - 1))
-    stream.extend(rng.bytes([0, count, 1][kind]))
-    room -= count
-  }
-}
-
-fn any_stream(row_size: Size, edit rng: random.Rng) -> List<u8> {
-  size = rng.below([200, 600, 6000][rng.below(3)])
-  shortest = [1, 2, 4, 16][rng.below(4)]
-  var stream = List<u8>()
-  while stream.size < size {
-    add_row(edit stream, row_size, shortest << rng.below(6), edit rng)
-    if row_size <= 128 and rng.below(4) == 0 {
-      stream.grow_by([1, 2, 70][rng.below(3)], u8(row_size - 1))
-    }
-  }
-
-  stream
-}
-
-fn any_row_size(edit rng: random.Rng) -> Int {
-  if rng.below(3) == 0 {
-    [1, 48, 63, 64, 65, 72, 127, 128][rng.below(8)]
-  } else {
-    rng.between(1, 140)
-  }
-}
-
 test "any valid stream" (seed: u64) {
   set_time_limit(120s)
   var rng = random.new(seed)
   row_size = any_row_size(edit rng)
-  check(any_stream(row_size, edit rng), row_size)
+  check(any_stream(row_size, false, edit rng), row_size)
 }
 
 test "a stream that's cut off or has a wrong byte" (seed: u64) {
   set_time_limit(120s)
   var rng = random.new(seed)
   row_size = any_row_size(edit rng)
-  var stream = any_stream(row_size, edit rng)
+  var stream = any_stream(row_size, false, edit rng)
   if stream.is_empty() { return }
 
   check(stream[..rng.below(stream.size)], row_size)
   stream[rng.below(stream.size)] = u8(rng.below(256))
   check(stream, row_size)
+}
+
+test "one printer takes several long streams in turn, and some are damaged" (seed: u64) {
+  set_time_limit(120s)
+  expect in_turn.printer_matches(seed)
 }
 
 test "the longest literal, starting at each place in a block" {

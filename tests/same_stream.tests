@@ -4,6 +4,8 @@ import random
 import rowpack
 import ../demo/picture { Roll }
 import ../demo/receipt
+import ./drawn { stretches }
+import ./in_turn
 import ./plain
 
 fn check(dots: [u8], row_size: rowpack.RowSize) {
@@ -43,19 +45,6 @@ test "every tiny row" {
   for runs in 0..1 << (size - 1) {
     for matches in 0..1 << size { check_pattern(bits_of(runs, size), bits_of(matches, size)) }
   }
-}
-
-// Returns flags in stretches, each of which is all false, all true, or mixed.
-fn stretches(size: Size, edit rng: random.Rng) -> List<Bool> {
-  var flags = List<Bool>()
-  while flags.size < size {
-    eighths = [0, 0, 1, 4, 4, 7, 8, 8][rng.below(8)]
-    length = if rng.below(3) == 0 { rng.between(56, 70) } else { rng.between(1, 6) }
-    for _ in 0..length { flags.push(rng.below(8) < eighths) }
-  }
-
-  flags.truncate(size)
-  flags
 }
 
 test "rows of every width up to 140 bytes" (seed: u64) {
@@ -126,6 +115,11 @@ test "pictures whose rows change a little at a time" (seed: u64) {
   }
 
   check(dots, size)
+}
+
+test "one packer takes a mix of single rows and batches" (seed: u64) {
+  set_time_limit(120s)
+  expect in_turn.packer_matches(seed)
 }
 
 test "receipts with a coupon" {

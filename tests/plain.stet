@@ -54,8 +54,8 @@ pub fn pack(dots: [u8], row_size: Size) -> List<u8> {
 // What a printer has done with a stream. `refusal` is the reason's name and the packet's offset.
 pub data Printed { dots: List<u8>, refusal: (Text, Int)? = none }
 
-// Decodes a packet at a time, on a new printer.
-pub fn print(stream: [u8], row_size: Size) -> Printed {
+// Decodes a packet at a time, under the row `first_above`. A new printer has none.
+pub fn print(stream: [u8], row_size: Size, first_above: [u8] = []) -> Printed {
   var dots = List<u8>(), row = List<u8>(), at = 0
   while at < stream.size {
     header = Int(stream[at])
@@ -63,11 +63,13 @@ pub fn print(stream: [u8], row_size: Size) -> Printed {
     next = at + if header < 0x80 { 1 } else if header < 0xc0 { 1 + count } else { 2 }
     if row.size + count > row_size { return Printed { dots, refusal: ("past_row_end", at) } }
     if next > stream.size { return Printed { dots, refusal: ("cut_short", at) } }
-    if header < 0x80 and dots.is_empty() { return Printed { dots, refusal: ("no_row_above", at) } }
+
+    above = if dots.is_empty() { first_above } else { dots.last_items(row_size) }
+    if header < 0x80 and above.is_empty() { return Printed { dots, refusal: ("no_row_above", at) } }
 
     for i in 0..count {
       row.push(match header {
-        0..=0x7f => dots[dots.size - row_size + row.size]
+        0..=0x7f => above[row.size]
         0x80..=0xbf => stream[at + 1 + i]
         else => stream[at + 1]
       })
