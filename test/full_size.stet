@@ -1,6 +1,6 @@
 // Packs and prints a hundred thousand rows of each of several kinds, and says how long it took.
 // It fails if any dot is wrong, if a stream isn't the shortest, or if packing takes more than a few
-// seconds. Unlike the other tests, it runs the real vector instructions.
+// seconds.
 
 import random
 import rowpack
