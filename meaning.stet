@@ -1,13 +1,15 @@
 // What a stream means and how long it takes, for the printer's claims. It shares no code or
 // constants with the printer, so that one slip can't change both.
 
+import ./printer { Reason }
+
 // How many bytes of the row a packet covers.
-spec fn covered(header: u8) -> Int {
+pub spec fn covered(header: u8) -> Int {
   if header < 128 { Int(header) + 1 } else { Int(header) % 64 + 1 }
 }
 
 // How many bytes of the stream a packet takes, with its header.
-spec fn length(header: u8) -> Int {
+pub spec fn length(header: u8) -> Int {
   if header < 128 { 1 } else if header < 192 { 1 + covered(header) } else { 2 }
 }
 
@@ -60,6 +62,34 @@ pub spec fn all_dots(stream: [u8], offset: Int, above: [u8], has_above: Bool) ->
   end = row_end(stream, offset, above.size, has_above) else return []
   row = row_dots(stream, offset, above)
   row + all_dots(stream, end, row, true)
+}
+
+pub spec data Fault { reason: Reason, offset: Int }
+
+// What's first wrong with the packets that should fill the row's last `room` bytes.
+pub spec fn row_fault(stream: [u8], offset: Int, room: Int, has_above: Bool) -> Fault? {
+  decreases max(room, 0)
+
+  if room <= 0 { return none }
+  header = stream.get(offset) else return Fault { reason: :row_unfinished, offset }
+  if covered(header) > room { return Fault { reason: :past_row_end, offset } }
+  if offset + length(header) > stream.size { return Fault { reason: :cut_short, offset } }
+  if header < 128 and not has_above { return Fault { reason: :no_row_above, offset } }
+  row_fault(stream, offset + length(header), room - covered(header), has_above)
+}
+
+// What's wrong with the first row from `offset` on that isn't valid.
+pub spec fn first_fault(stream: [u8], offset: Int, row_size: Int, has_above: Bool) -> Fault? {
+  decreases max(stream.size - offset, 0)
+
+  if offset >= stream.size or row_size <= 0 { return none }
+  end = row_end(stream, offset, row_size, has_above)
+    else return row_fault(stream, offset, row_size, has_above)
+  first_fault(stream, end, row_size, true)
+}
+
+pub spec fn is_fault(fault: Fault?, reason: Reason, offset: Int) -> Bool {
+  fault is some(found) and found.reason == reason and found.offset == offset
 }
 
 // Whether this is how long the bytes take at ten bits each, rounded up to a microsecond. It allows

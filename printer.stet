@@ -3,7 +3,9 @@
 // The stream comes from outside, so every index and sum here has to be proved safe.
 must only panic explicitly
 
-import ./meaning { all_dots, is_line_time, is_valid, row_dots, row_end }
+import ./meaning {
+  all_dots, first_fault, is_fault, is_line_time, is_valid, row_dots, row_end, row_fault,
+}
 import ./packet { Header, RowSize }
 import ./vector_printer
 
@@ -69,6 +71,9 @@ pub fn Printer.print(edit self, stream: [u8], edit paper: List<u8>) fails Refuse
   claim never panics except [count_is_full]
   tested claim fails == not is_valid(stream, 0, old @row.size, old @has_row)
   tested claim paper == old paper + all_dots(stream, 0, old @row, old @has_row)
+  tested claim if fails Refused { reason, offset } {
+    is_fault(first_fault(stream, 0, old @row.size, old @has_row), reason, offset)
+  }
 
   // Whatever arrives, no part of a row is printed, and a short stream can't use up much paper.
   claim (paper.size - old paper.size) % @row.size == 0
@@ -119,6 +124,9 @@ fn decode_row(stream: [u8], start: Size, has_above: Bool, edit row: [u8]) -> Siz
   claim fails == (row_end(stream, start, row.size, has_above) is none)
   claim if succeeds { row_end(stream, start, row.size, has_above) == result }
   claim if succeeds { row == row_dots(stream, start, old row) }
+  claim if fails Refused { reason, offset } {
+    is_fault(row_fault(stream, start, row.size, has_above), reason, offset)
+  }
 
   var offset = start, column = 0
   while column < row.size {
@@ -126,6 +134,8 @@ fn decode_row(stream: [u8], start: Size, has_above: Bool, edit row: [u8]) -> Siz
       == row_end(stream, start, row.size, has_above)
     invariant row[..column] + row_dots(stream, offset, row[column..])
       == row_dots(stream, start, old row)
+    invariant row_fault(stream, offset, row.size - column, has_above)
+      == row_fault(stream, start, row.size, has_above)
 
     if offset == stream.size { fail Refused { reason: :row_unfinished, offset } }
     header = Header.from_byte(stream[offset])
