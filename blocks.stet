@@ -6,23 +6,35 @@ import ./marks { Marks }
 pub type Block = [u8; 64]
 
 pub inline fn by_lane(lane: fn(Int) -> u8) -> Block {
+  claim every k in 0..64 { result[k] == lane(k) }
+
   var block = [u8(0); 64]
   for k in 0..64 { block[k] = lane(k) }
   block
 }
 
 pub inline fn load(bytes: [u8], at: Int) -> Block {
+  claim every k in 0..64 { bytes.get(at + k) == result[k] }
+
   window = bytes[at..at + 64]
   by_lane(k => window[k])
 }
 
 pub inline fn store(edit bytes: [u8], at: Int, block: Block) {
+  claim every i in 0..bytes.size {
+    bytes[i] == if at <= i < at + 64 { block[i - at] } else { (old bytes)[i] }
+  }
+
   edit window = bytes[at..at + 64]
   for k in 0..64 { window[k] = block[k] }
 }
 
 // The lanes of `from` that `at` names, each by its low six bits.
-pub inline fn pick(from: Block, at: Block) -> Block { by_lane(k => from[Int(at[k] & 63)]) }
+pub inline fn pick(from: Block, at: Block) -> Block {
+  claim every k in 0..64 { result[k] == from[Int(at[k]) % 64] }
+
+  by_lane(k => from[Int(at[k] & 63)])
+}
 
 // Whether a row of this size takes `words` blocks, and so that many words of marks.
 pub inline fn fits<words>(row_size: Int) -> Bool { 64 * (words - 1) < row_size <= 64 * words }
