@@ -7,6 +7,7 @@ import ./meaning {
   all_dots, first_fault, is_fault, is_line_time, is_valid, row_dots, row_end, row_fault,
 }
 import ./packet { Header, RowSize }
+import ./proofs/reading { is_last, rest_of_stream, size_of_row }
 import ./vector_printer
 
 // The line sends a start bit, eight data bits and a stop bit (8N1).
@@ -40,7 +41,7 @@ pub type Printer {
 } where row.size >= 1
 
 pub fn Printer.new(row_size: RowSize, baud: Baud = 9600) -> Printer {
-  claim result.row.size == row_size and not result.has_row
+  claim result.row == List.filled(row_size, u8(0)) and not result.has_row
   claim result.baud == baud and result.bytes_received == 0
 
   Printer { row: List.filled(row_size, u8(0)), baud }
@@ -69,21 +70,21 @@ pub fn time_to_send(bytes: Size, baud: Baud) -> Duration {
 pub fn Printer.print(edit self, stream: [u8], edit paper: List<u8>) fails Refused {
   claim terminates
   claim never panics except [count_is_full]
-  tested claim fails == not is_valid(stream, 0, old @row.size, old @has_row)
-  tested claim paper == old paper + all_dots(stream, 0, old @row, old @has_row)
-  tested claim if fails Refused { reason, offset } {
+  claim fails == not is_valid(stream, 0, old @row.size, old @has_row)
+  claim paper == old paper + all_dots(stream, 0, old @row, old @has_row)
+  claim if fails Refused { reason, offset } {
     is_fault(first_fault(stream, 0, old @row.size, old @has_row), reason, offset)
   }
 
   // Whatever arrives, no part of a row is printed, and a short stream can't use up much paper.
   claim (paper.size - old paper.size) % @row.size == 0
-  tested claim paper.size - old paper.size <= 128 * stream.size
+  claim paper.size - old paper.size <= 128 * stream.size
 
   // The next call starts from the last row that was printed, or from none after a refusal.
   claim @row.size == old @row.size
   claim if stream.is_empty() { @row == old @row and @has_row == old @has_row }
   claim if not stream.is_empty() { @has_row == succeeds }
-  tested claim if not stream.is_empty() and succeeds { paper.ends_with(@row) }
+  claim if not stream.is_empty() and succeeds { paper.ends_with(@row) }
 
   claim @bytes_received == old @bytes_received + stream.size and @baud == old @baud
 
@@ -93,10 +94,27 @@ pub fn Printer.print(edit self, stream: [u8], edit paper: List<u8>) fails Refuse
   // decoded here. That includes the first row after none, and every row that's refused.
   var offset: Size = 0, next_stretch = 0
   while offset < stream.size {
+    invariant @row.size == old @row.size and offset <= stream.size
+    invariant is_valid(stream, offset, @row.size, @has_row)
+      == is_valid(stream, 0, @row.size, old @has_row)
+    invariant first_fault(stream, offset, @row.size, @has_row)
+      == first_fault(stream, 0, @row.size, old @has_row)
+    invariant paper + all_dots(stream, offset, @row, @has_row)
+      == old paper + all_dots(stream, 0, old @row, old @has_row)
+    invariant paper.size - old paper.size <= 128 * offset
+    invariant (paper.size - old paper.size) % @row.size == 0
+    invariant if offset > 0 {
+      @has_row and is_last(@row, paper)
+    } else {
+      @row == old @row and @has_row == old @has_row
+    }
+
     if @has_row
         and offset >= next_stretch
         and vector_printer.suits(stream.size - offset, @row.size) {
+      proof rest_of_stream(stream, offset, 0, @row)
       progress = vector_printer.print(stream[offset..], edit @row, edit paper)
+      proof rest_of_stream(stream, offset, progress.printed, @row)
       next_stretch = offset + progress.listed
       offset += progress.printed
       if offset == stream.size { break }
@@ -105,6 +123,7 @@ pub fn Printer.print(edit self, stream: [u8], edit paper: List<u8>) fails Refuse
     // A refusal leaves the printer with no row. Otherwise a till that carried on would have its
     // copies taken from a row that it didn't mean, and the wrong dots would be printed.
     has_above = replace(edit @has_row, false)
+    proof size_of_row(stream, offset, @row, has_above)
     end = decode_row(stream, offset, has_above, edit @row)
     @has_row = true
     paper.extend(@row)

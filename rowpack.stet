@@ -31,9 +31,13 @@ pub fn pack(dots: [u8], row_size: RowSize) -> List<u8> fails PartialRow {
 
 // Returns the dots that a new printer would print for this stream.
 pub fn unpack(stream: [u8], row_size: RowSize) -> List<u8> fails Refused {
-  tested claim fails == not meaning.is_valid(stream, 0, row_size, false)
-  tested claim if succeeds {
+  claim fails == not meaning.is_valid(stream, 0, row_size, false)
+  claim if succeeds {
     result == meaning.all_dots(stream, 0, List.filled(row_size, u8(0)), false)
+  }
+
+  claim if fails Refused { reason, offset } {
+    meaning.is_fault(meaning.first_fault(stream, 0, row_size, false), reason, offset)
   }
 
   var paper = List<u8>(), device = Printer.new(row_size)

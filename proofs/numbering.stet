@@ -1,6 +1,6 @@
 // Numbers a stream's packets from 0, without regard to where its rows end.
 
-import ../meaning { covered, length }
+import ../meaning { covered, length, row_dots, row_end }
 
 // Where packet `n` starts. Beyond the stream's end, there are taken to be packets of one byte.
 pub spec fn offset_of(stream: [u8], n: Int) -> Int {
@@ -68,4 +68,50 @@ pub proof fn starts_before(stream: [u8], n: Int, end: Int) {
 
   count = count_before(stream, end)
   if n < count { later_packet(stream, n, count - 1) } else { later_packet(stream, count, n) }
+}
+
+// Whether packets `first` to `last` are all in the stream, and together cover `size` bytes.
+pub spec fn is_row(stream: [u8], first: Int, last: Int, size: Int) -> Bool {
+  0 <= first <= last
+    and offset_of(stream, last + 1) <= stream.size
+    and column_of(stream, last + 1) - column_of(stream, first) == size
+}
+
+pub proof fn row_is_valid(stream: [u8], first: Int, last: Int, above: [u8]) {
+  require is_row(stream, first, last, above.size)
+  decreases last - first
+  claim row_end(stream, offset_of(stream, first), above.size, true) == offset_of(stream, last + 1)
+  claim row_dots(stream, offset_of(stream, first), above).size == above.size
+
+  next_packet(stream, first)
+  later_packet(stream, first + 1, last + 1)
+  if first < last {
+    row_is_valid(stream, first + 1, last, above[covered(header_of(stream, first))..])
+  }
+}
+
+// The byte that packet `n` gives for the ith column that it covers.
+pub spec fn dot_of(stream: [u8], n: Int, i: Int, above: u8) -> u8? {
+  header = header_of(stream, n)
+  if header < 128 {
+    above
+  } else {
+    stream.get(offset_of(stream, n) + 1 + if header < 192 { i } else { 0 })
+  }
+}
+
+pub proof fn dot_in_row(stream: [u8], first: Int, last: Int, above: [u8], n: Int, column: Int) {
+  require is_row(stream, first, last, above.size), first <= n <= last, 0 <= column < above.size
+  require column_of(stream, n) <= column_of(stream, first) + column < column_of(stream, n + 1)
+  decreases n - first
+  claim row_dots(stream, offset_of(stream, first), above).get(column)
+    == dot_of(stream, n, column_of(stream, first) + column - column_of(stream, n), above[column])
+
+  next_packet(stream, first)
+  later_packet(stream, first + 1, last + 1)
+  count = covered(header_of(stream, first))
+  if first < n {
+    later_packet(stream, first + 1, n)
+    dot_in_row(stream, first + 1, last, above[count..], n, column - count)
+  }
 }
