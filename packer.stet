@@ -1,7 +1,16 @@
 // Finds the cheapest packets for each row, by dynamic programming over its positions. Rows of up to
 // 128 bytes go to vector_packer.stet, and wider ones are searched here, a position at a time.
 
+part proofs/packer
+
+import ./meaning { covered, length }
 import ./packet { Header, Kind, RowSize }
+import ./proofs/fewest {
+  at_most_two_each, less_costs_no_more, longest_copy_is_best, no_header_beats, Pattern, pattern_of,
+}
+import ./proofs/packing {
+  add_packet, add_rows, is_shortest, next_row, one_row, packs, row_before, spells,
+}
 import ./vector_packer
 
 // The dots didn't divide into whole rows, and `extra_bytes` were left over.
@@ -27,6 +36,7 @@ pub type Packer {
   // Scratch space: how many bytes that way takes.
   costs: List<Int> = [],
 }
+  claim @headers.size <= @row_size and @costs.size <= @row_size + 1
 
 pub fn Packer.new(row_size: RowSize) -> Packer { Packer { row_size } }
 
@@ -59,19 +69,45 @@ fn Packer.pack_rows(edit self, dots: [u8], edit stream: List<u8>) fails PartialR
     return vector_packer.pack<2>(dots, @row_size, edit @above, edit stream)
   }
 
+  @pack_wide_rows(dots, edit stream)
+}
+
+fn Packer.pack_wide_rows(edit self, dots: [u8], edit stream: List<u8>) {
+  proved require dots.size > 0 and dots.size % @row_size == 0 and @row_size > 128
+
+  claim terminates
+  claim never panics
+  claim (old stream).is_prefix_of(stream)
+    and packs(stream[old stream.size..], dots, old @above, @row_size)
+  claim @row_size == old @row_size and @above == dots[dots.size - @row_size..]
+
   @headers.grow_to(@row_size, 0)
   @costs.grow_to(@row_size + 1, 0)
+  spec var packed: [u8] = []
   for start in 0..dots.size by @row_size {
+    invariant start % @row_size == 0 and start <= dots.size
+    invariant stream == old stream + packed and packs(packed, dots[..start], @above, @row_size)
+
+    proof next_row(dots.size, @row_size, start)
     row = dots[start..start + @row_size]
     above = if start == 0 { @above[..] } else { dots[start - @row_size..start] }
+    spec before = stream.size
     if row == above {
-      write_copy(row.size, edit stream)
+      write_copy(row, edit stream)
     } else {
       choose_headers(row, above, edit @headers, edit @costs)
-      write_packets(row, @headers, edit stream)
+      write_packets(row, proof_only(pattern_of(row, above)), @headers, edit stream)
     }
+
+    proof {
+      one_row(stream[before..], row, above)
+      add_rows(packed, stream[before..], dots, @above, @row_size, start, start + @row_size)
+    }
+
+    spec packed = packed + stream[before..]
   }
 
+  prove stream[old stream.size..] == packed and packs(packed, dots, @above, @row_size)
   @above.clear()
   @above.extend(dots.last_items(@row_size))
 }
@@ -89,9 +125,22 @@ fn Packer.pack_rows(edit self, dots: [u8], edit stream: List<u8>) fails PartialR
 fn choose_headers(row: [u8], above: [u8], edit headers: [u8], edit costs: [Int]) {
   require headers.size == row.size, costs.size == row.size + 1
 
+  claim every at in 0..row.size { pattern_of(row, above).is_best(at, headers[at]) }
+
+  spec pattern = pattern_of(row, above)
   var copy_count = 0, repeat_count = 0, literal_count = 0
   costs[row.size] = 0
   for at in reverse 0..row.size {
+    invariant every i in at..row.size + 1 {
+      costs[i] == pattern.fewest(i) and 0 <= costs[i] <= 2 * row.size
+    }
+
+    invariant every i in at..row.size { pattern.is_best(i, headers[i]) }
+    invariant is_longest_copy(pattern, at, copy_count)
+    invariant is_longest_repeat(pattern, at, repeat_count)
+    invariant is_best_literal(pattern, at, literal_count)
+
+    proof grow_literal(pattern, at, literal_count)
     can_copy = above.get(at) == row[at]
     copy_count = if can_copy { min(copy_count + 1, Kind.above.max_count) } else { 0 }
 
@@ -102,6 +151,8 @@ fn choose_headers(row: [u8], above: [u8], edit headers: [u8], edit costs: [Int])
       and literal_count + costs[at + 1 + literal_count] < costs[at + 1]
     literal_count = if should_grow { literal_count + 1 } else { 1 }
 
+    proof one_of_each_kind(pattern, at, copy_count, repeat_count, literal_count)
+    proof at_most_two_each(pattern, at)
     var best = Header { kind: :literal, count: literal_count }
     var cost = 1 + literal_count + costs[at + literal_count]
     if 2 + costs[at + repeat_count] <= cost {
@@ -114,28 +165,62 @@ fn choose_headers(row: [u8], above: [u8], edit headers: [u8], edit costs: [Int])
       cost = 1 + costs[at + copy_count]
     }
 
+    prove cost == pattern.fewest(at) and pattern.is_best(at, best.byte())
     headers[at] = best.byte()
     costs[at] = cost
   }
 }
 
 // Follows the chosen headers from the row's start.
-fn write_packets(row: [u8], headers: [u8], edit stream: List<u8>) {
+fn write_packets(row: [u8], pattern: ProofOnly<Pattern>, headers: [u8], edit stream: List<u8>) {
   require headers.size == row.size
+  proved require pattern.size() == row.size
+    and every at in 0..row.size { pattern.is_best(at, headers[at]) }
+
+  claim (old stream).is_prefix_of(stream) and is_shortest(stream[old stream.size..], row, pattern)
 
   var at = 0
+  spec var packed: [u8] = []
   while at < row.size {
+    invariant 0 <= at <= row.size and stream == old stream + packed
+    invariant spells(packed, row, pattern, 0, at)
+      and packed.size + pattern.fewest(at) == pattern.fewest(0)
+
     header = Header.from_byte(headers[at])
+    prove header.count == covered(headers[at]) and 1 + header.payload_size() == length(headers[at])
+    spec packet = [headers[at]] + row[at..at + header.payload_size()]
+    proof add_packet(packed, packet, row, pattern, 0, at)
+    spec packed = packed + packet
+
     stream.push(headers[at])
     stream.extend(row[at..at + header.payload_size()])
     at += header.count
   }
+
+  prove stream[old stream.size..] == packed
 }
 
 // Most of a receipt's rows are the same as the one above. They need no search, since a copy is both
 // the cheapest packet and the longest.
-fn write_copy(row_size: Size, edit stream: List<u8>) {
-  for at in 0..row_size by Kind.above.max_count {
-    stream.push(Header { kind: :above, count: min(row_size - at, Kind.above.max_count) }.byte())
+fn write_copy(row: [u8], edit stream: List<u8>) {
+  claim (old stream).is_prefix_of(stream)
+    and is_shortest(stream[old stream.size..], row, pattern_of(row, row))
+
+  spec pattern = pattern_of(row, row)
+  spec var packed: [u8] = []
+  for at in 0..row.size by Kind.above.max_count {
+    invariant stream == old stream + packed and spells(packed, row, pattern, 0, min(at, row.size))
+    invariant packed.size + pattern.fewest(min(at, row.size)) == pattern.fewest(0)
+
+    header = Header { kind: :above, count: min(row.size - at, Kind.above.max_count) }.byte()
+    proof {
+      longest_copy_is_best(pattern, at)
+      add_packet(packed, [header], row, pattern, 0, at)
+    }
+
+    spec packed = packed + [header]
+    stream.push(header)
   }
+
+  prove stream[old stream.size..] == packed
 }
