@@ -1,10 +1,15 @@
 // Packs up to 64 rows in three passes, so that the search can take eight rows at a time.
 
+part proofs/batch
+
 import ./blocks
 import ./long_packet
 import ./marks { Marks }
 import ./packet { Header }
 import ./plan { Likeness, Plan }
+import ./proofs/fewest { Pattern }
+import ./proofs/layout { cut_pattern }
+import ./proofs/search { Search }
 import ./writing { margin }
 
 const max_rows = 64
@@ -82,24 +87,42 @@ simd fn Changed.search(edit self, row_size: Size) {
   inside = Marks<words, group>.whole_row(row_size)
   var too_long: u64 = 0
   for number in 0..@count.ceil_div(group) {
-    first = group * number
-    packets = plan.cheapest(@likeness(first, inside), Marks<words, group>.empty())
-    @plans.set_part(first, packets)
-
-    var flags: u8 = 0
-    for r in 0..group {
-      flags |= if long_packet.is_in(packets, r) { u8(1) << r } else { 0 }
+    invariant @same == old @same and @joins == old @joins
+    invariant every r in 0..max_rows {
+      if r < group * number {
+        @is_planned(r, row_size, has_bit(too_long, r))
+      } else {
+        not has_bit(too_long, r)
+      }
     }
 
+    first = group * number
+    packets =
+      plan.cheapest(@likeness(first, inside, proof_only(row_size)), Marks<words, group>.empty())
+    @plans.set_part(first, packets)
+
+    flags = long_packet.rows_with_one(packets)
+    proof add_flags(too_long, flags, first)
     too_long |= u64(flags) << first
+    prove every r in first..first + group { @is_planned(r, row_size, has_bit(too_long, r)) } by {
+      prove packets.layout(r - first).follows(Search { pattern: @pattern(r, row_size) })
+    }
   }
 
   // The last group may have rows that were left from before.
   while too_long.trailing_zeros() < @count {
+    invariant @same == old @same and @joins == old @joins
+    invariant every r in 0..@count {
+      if has_bit(too_long, r) { @is_planned(r, row_size, true) }
+    }
+
+    decreases too_long
+
     r = too_long.trailing_zeros()
+    proof clear_first(too_long)
     too_long &= too_long - 1
-    row = @likeness(r, Marks<words, 1>.whole_row(row_size))
-    @plans.set_part(r, long_packet.find(@plans.row(r)).avoid(row))
+    row = @likeness(r, Marks<words, 1>.whole_row(row_size), proof_only(row_size))
+    @plans.set_part(r, long_packet.find(@plans.row(r), proof_only(row.search(0, -1))).avoid(row))
   }
 }
 
@@ -107,8 +130,19 @@ inline fn Changed.likeness<words, rows>(
   self,
   first: Int,
   inside: Marks<words, rows>,
+  size: ProofOnly<Int>,
 ) -> Likeness<words, rows> {
-  Likeness<words, rows> { same: @same.part(first), joins: @joins.part(first) }.confined(inside)
+  proved require blocks.fits<words>(size) and 0 <= first and first + rows <= max_rows
+  proved require every r in 0..rows {
+    every at in 0..64 * words { inside.at(r, at) == (at < size) }
+  }
+
+  claim result.size == size and result.is_confined()
+  claim every r in 0..rows { result.pattern(r) == @pattern(first + r, size) }
+
+  Likeness<words, rows> { same: @same.part(first), joins: @joins.part(first), size }.confined(
+    inside
+  )
 }
 
 // Writes all the batch's rows to `packed`, and returns how many bytes they took.

@@ -44,8 +44,11 @@ pub inline fn pick_of_two(from: [Block; 2], at: Block) -> Block {
   by_lane(k => if at[k] & 64 == 0 { low[k] } else { high[k] })
 }
 
-// Whether a row of this size takes `words` blocks, and so that many words of marks.
-pub inline fn fits<words>(row_size: Int) -> Bool { 64 * (words - 1) < row_size <= 64 * words }
+// Whether a row of this size takes `words` blocks, and so that many words of marks. The vector
+// code takes one or two.
+pub inline fn fits<words>(row_size: Int) -> Bool {
+  words <= 2 and 64 * (words - 1) < row_size <= 64 * words
+}
 
 // The first `size` bytes of some blocks.
 pub spec fn joined<words>(row: [Block; words], size: Int) -> [u8] {

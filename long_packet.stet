@@ -4,12 +4,19 @@
 // first word into the second. This works out where the limit forces a break, and plans the row
 // again with that break in it.
 
-import ./marks { Marks }
+part proofs/long_packet
+
+import ./marks { Marks, outer_bits }
 import ./packet { Kind }
 import ./plan { Likeness, Plan }
+import ./proofs/layout { ends_changed, is_long_packet, long_packet_found }
+import ./proofs/search { Search }
 
 // Whether row `r` has a packet that's too long. It has no branches, so it suits vectors.
 pub inline fn is_in<words, rows>(packets: Plan<words, rows>, r: Int) -> Bool {
+  proved require 0 <= r < rows and 1 <= words <= 2
+  claim result == packets.layout(r).has_long_packet()
+
   if words == 1 { return false }
 
   // The packet covers more than 64 bytes if it reaches further into the second word than where it
@@ -17,16 +24,53 @@ pub inline fn is_in<words, rows>(packets: Plan<words, rows>, r: Int) -> Bool {
   second = packets.starts.bits[words - 1][r]
   reach = (second -% 1) & ~second
   not_copied = packets.literal.bits[0][r] | packets.repeat.bits[0][r]
+  proof {
+    compare_ends(packets.starts.bits[0][r], second)
+    middle_of(packets, r)
+    unfold packets.literal.at(r, 63)
+    unfold packets.repeat.at(r, 63)
+  }
+
   (packets.starts.bits[0][r] <= reach) & (not_copied >= 0x8000_0000_0000_0000)
+}
+
+// The same for eight rows, with a bit for each.
+pub inline fn rows_with_one<words>(packets: Plan<words, 8>) -> u8 {
+  proved require 1 <= words <= 2
+  claim every r in 0..8 { has_bit(result, r) == packets.layout(r).has_long_packet() }
+
+  var flags: u8 = 0
+  for r in 0..8 {
+    invariant every k in 0..8 {
+      has_bit(flags, k) == (k < r and packets.layout(k).has_long_packet())
+    }
+
+    flags |= if is_in(packets, r) { u8(1) << r } else { 0 }
+  }
+
+  flags
 }
 
 // The packet that's too long, and whether the position after it is open.
 pub data LongPacket { start: Int, end: Int, is_literal: Bool, is_next_open: Bool }
 
-pub inline fn find<words>(packets: Plan<words, 1>) -> LongPacket {
+pub spec fn LongPacket.is_in_search(self, search: Search) -> Bool {
+  is_long_packet(search, @start, @end)
+    and @is_literal == search.literal(@start)
+    and @is_next_open == search.open(@end)
+}
+
+pub inline fn find<words>(packets: Plan<words, 1>, search: ProofOnly<Search>) -> LongPacket {
+  proved require search.closed == -1
+    and packets.layout(0).follows(search)
+    and packets.layout(0).has_long_packet()
+  claim result.is_in_search(search)
+
   first_word = Marks<words, 1>.below(64)
   start = packets.starts.within(first_word).last()
   end = packets.starts.without(first_word).first()
+  prove start == packets.layout(0).middle_start() and end == packets.layout(0).middle_end()
+  proof long_packet_found(packets.layout(0), search.pattern)
   LongPacket {
     start,
     end,
@@ -37,7 +81,10 @@ pub inline fn find<words>(packets: Plan<words, 1>) -> LongPacket {
 
 // Returns the cheapest packets that fit the limit.
 pub simd fn LongPacket.avoid<words>(self, row: Likeness<words, 1>) -> Plan<words, 1> {
+  proved require row.is_confined() and @is_in_search(row.search(0, -1))
+
   if @is_literal { return break_literal(row, @end) }
+  proof ends_changed(row.search(0, -1), @start, @end)
   covered = Marks<words, 1>.below(@end).without(Marks<words, 1>.below(@start))
   break_repeat(row, Run {
     start: @start,
@@ -51,6 +98,8 @@ pub simd fn LongPacket.avoid<words>(self, row: Likeness<words, 1>) -> Plan<words
 // A literal grows from its end, so it's the last 64 bytes that fill one, and nothing can join
 // those. If that parts the two bytes of an SD, then the S is left to a copy.
 inline fn break_literal<words>(row: Likeness<words, 1>, end: Int) -> Plan<words, 1> {
+  proved require row.is_confined() and end <= row.size
+
   full = end - Kind.literal.max_count
   parts_pair = row.same.within(row.joins).has(full - 1)
   plan.cheapest(row, Marks<words, 1>.only(full - Int(parts_pair)))
@@ -76,6 +125,9 @@ inline fn Run.cost_from(self, at: Int) -> Int {
 const longest_repeat = Kind.repeat.max_count
 
 inline fn break_repeat<words>(row: Likeness<words, 1>, run: Run<words>) -> Plan<words, 1> {
+  proved require row.is_confined() and run.start + 64 < run.end <= row.size
+  proved require not run.changes.is_empty() and run.changes.last() < run.end
+
   (start, end, first_change) = (run.start, run.end, run.changes.first())
   left_over = run.cost_from(start + longest_repeat)
 
@@ -97,6 +149,8 @@ inline fn break_repeat<words>(row: Likeness<words, 1>, run: Run<words>) -> Plan<
 
 // Plans the row as if the bytes at `a` and `b` differed from those to their left.
 inline fn with_breaks<words>(row: Likeness<words, 1>, a: Int, b: Int) -> Plan<words, 1> {
+  proved require row.is_confined() and a <= b <= row.size
+
   breaks = Marks<words, 1>.only(a - 1).plus(Marks<words, 1>.only(b - 1))
   plan.cheapest(Likeness { ..row, joins: row.joins.without(breaks) }, Marks<words, 1>.empty())
 }

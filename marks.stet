@@ -37,6 +37,14 @@ pub proof fn same_flags<words, a_rows, b_rows>(
   }
 }
 
+pub proof fn outer_bits(word: u64) {
+  claim word == 0
+    or (has_bit(word, word.trailing_zeros()) and has_bit(word, 63 - word.leading_zeros()))
+  claim every k in 0..64 {
+    not has_bit(word, k) or word.trailing_zeros() <= k <= 63 - word.leading_zeros()
+  }
+}
+
 // Builds the sets from `word(w, r)`, which is word `w` of row `r`.
 pub inline fn Marks.by_word(word: fn(Int, Int) -> u64) -> Marks<words, rows> {
   claim every w in 0..words {
@@ -92,10 +100,12 @@ pub inline fn Marks.only(at: Int) -> Marks<words, rows> {
 
 // The sets of `count` rows, from row `first` on.
 pub inline fn Marks.part<words, rows, count>(self, first: Int) -> Marks<words, count> {
+  proved require 0 <= first and first + count <= rows
   claim every r in 0..count { result.flags(r) == @flags(first + r) }
 
   some_rows = Marks<words, count>.by_word((w, r) => @bits[w][first + r])
   prove every r in 0..count { some_rows.flags(r) == @flags(first + r) } by {
+    prove every w in 0..words { some_rows.bits[w][r] == @bits[w][first + r] }
     same_flags(some_rows, r, self, first + r)
   }
 
@@ -108,8 +118,43 @@ pub inline fn Marks.set_part<words, rows, count>(edit self, first: Int, part: Ma
       == if first <= r < first + count { part.flags(r - first) } else { (old self).flags(r) }
   }
 
+  spec before = self
   for w in 0..words {
-    for r in 0..count { @bits[w][first + r] = part.bits[w][r] }
+    invariant every v in 0..words {
+      every s in 0..rows {
+        @bits[v][s]
+          == if v < w and first <= s < first + count {
+            part.bits[v][s - first]
+          } else {
+            before.bits[v][s]
+          }
+      }
+    }
+
+    for r in 0..count {
+      invariant every v in 0..words {
+        every s in 0..rows {
+          @bits[v][s]
+            == if v <= w and first <= s < first + (if v == w { r } else { count }) {
+              part.bits[v][s - first]
+            } else {
+              before.bits[v][s]
+            }
+        }
+      }
+
+      @bits[w][first + r] = part.bits[w][r]
+    }
+  }
+
+  prove every r in 0..rows {
+    @flags(r) == if first <= r < first + count { part.flags(r - first) } else { before.flags(r) }
+  } by {
+    if first <= r < first + count {
+      same_flags(self, r, part, r - first)
+    } else {
+      same_flags(self, r, before, r)
+    }
   }
 }
 
@@ -195,13 +240,35 @@ pub inline fn Marks.spread_right(self, through: Marks<words, rows>) -> Marks<wor
 
   var bits = @bits
   for w in 0..words {
+    invariant every v in 0..words {
+      every s in 0..rows {
+        bits[v][s] == if v < w { @right_word(through, v, s) } else { @bits[v][s] }
+      }
+    }
+
     for r in 0..rows {
+      invariant every v in 0..words {
+        every s in 0..rows {
+          bits[v][s]
+            == if v < w or (v == w and s < r) { @right_word(through, v, s) } else { @bits[v][s] }
+        }
+      }
+
       earlier = if w > 0 { bits[w - 1][r] } else { 0 }
       bits[w][r] = spread_up(bits[w][r], through.bits[w][r], earlier)
     }
   }
 
   Marks { bits }
+}
+
+// Word `w` of row `r`, once its marks have spread right.
+spec fn Marks.right_word(self, through: Marks<words, rows>, w: Int, r: Int) -> u64 {
+  require 0 <= w < words, 0 <= r < rows
+  decreases w
+
+  earlier = if w > 0 { @right_word(through, w - 1, r) } else { 0 }
+  spread_up(@bits[w][r], through.bits[w][r], earlier)
 }
 
 // Spreads one word's marks to the right, given the word before it.
@@ -300,6 +367,14 @@ pub inline fn Marks.first(self) -> Int {
 
   var at = 64 * words
   for w in reverse 0..words {
+    invariant 64 * w <= at <= 64 * words and (at == 64 * words or @at(0, at))
+    invariant every i in 64 * w..at { not @at(0, i) }
+
+    prove every i in 64 * w..64 * w + 64 { @at(0, i) == has_bit(@bits[w][0], i - 64 * w) } by {
+      unfold @at(0, i)
+    }
+
+    proof outer_bits(@bits[w][0])
     at = if @bits[w][0] == 0 { at } else { 64 * w + @bits[w][0].trailing_zeros() }
   }
 

@@ -56,11 +56,15 @@ simd fn search_row<words>(
   require blocks.fits<words>(dots.size), above.size == 64 * words + margin
 
   joins = equal<words>(dots[..dots.size - 1], dots[1..])
-  row = Likeness { same, joins }.confined(Marks<words, 1>.whole_row(dots.size))
+  row = Likeness { same, joins, size: proof_only(dots.size) }.confined(
+    Marks<words, 1>.whole_row(dots.size)
+  )
   keep<words>(dots, edit above)
 
   var packets = plan.cheapest(row, Marks<words, 1>.empty())
-  if long_packet.is_in(packets, 0) { packets = long_packet.find(packets).avoid(row) }
+  if long_packet.is_in(packets, 0) {
+    packets = long_packet.find(packets, proof_only(row.search(0, -1))).avoid(row)
+  }
 
   // The payloads are taken from `above`, because that has a margin.
   start = stream.size

@@ -23,6 +23,7 @@ pub inline fn write<words>(
   start: Int,
 ) -> Int {
   require row.size == 64 * words + margin
+  proved require blocks.fits<words>(row_size)
 
   // This is each position's header, if a packet of its kind went there from the row's start.
   var headers = [u8(0); 64 * words]

@@ -58,9 +58,12 @@ pub spec fn Search.literal(self, at: Int) -> Bool {
 
   decreases max(at + 1, 0)
 
-  if at < 0 { return false }
+  at >= 0 and @is_literal_after(at, @literal(at - 1))
+}
+
+pub spec fn Search.is_literal_after(self, at: Int, was_literal: Bool) -> Bool {
   is_only_change = not @same(at) and not @joined(at + 1) and not (@joined(at) and @changed(at - 1))
-  (is_only_change and @open(at + 1)) or (@literal(at - 1) and @open(at) and not @two_same(at))
+  (is_only_change and @open(at + 1)) or (was_literal and @open(at) and not @two_same(at))
 }
 
 pub spec fn Search.repeat(self, at: Int) -> Bool {
@@ -68,10 +71,13 @@ pub spec fn Search.repeat(self, at: Int) -> Bool {
 
   decreases max(at + 1, 0)
 
-  if at < 0 { return false }
+  at >= 0 and @is_repeat_after(at, @repeat(at - 1))
+}
+
+pub spec fn Search.is_repeat_after(self, at: Int, was_repeat: Bool) -> Bool {
   is_whole_run =
     @joined(at + 1) and not @joined(at) and not @open(at + 1) and (at == 0 or @changed(at - 1))
-  ((is_whole_run or not @same(at)) and not @literal(at)) or (@joined(at) and @repeat(at - 1))
+  ((is_whole_run or not @same(at)) and not @literal(at)) or (@joined(at) and was_repeat)
 }
 
 pub spec fn Search.starts(self, at: Int) -> Bool {
@@ -269,4 +275,13 @@ pub proof fn one_packet(search: Search, start: Int, end: Int) {
     prove not search.starts(end - 1)
     unfold search.repeat(end - 1)
   }
+}
+
+pub proof fn stays_unchanged(search: Search, start: Int, at: Int) {
+  require 0 <= start <= at, not search.joined(start), search.pattern.can_copy(start, at + 1)
+  decreases at - start
+  claim not search.changed(at)
+
+  unfold search.changed(at)
+  if start < at { stays_unchanged(search, start, at - 1) }
 }
