@@ -9,7 +9,8 @@ part proofs/long_packet
 import ./marks { Marks, outer_bits }
 import ./packet { Kind }
 import ./plan { Likeness, Plan }
-import ./proofs/layout { ends_changed, is_long_packet, long_packet_found }
+import ./proofs/layout { best_layout, ends_changed, is_long_packet, long_packet_found }
+import ./proofs/long_literal { LongLiteral }
 import ./proofs/search { Search }
 
 // Whether row `r` has a packet that's too long. It has no branches, so it suits vectors.
@@ -83,7 +84,7 @@ pub inline fn find<words>(packets: Plan<words, 1>, search: ProofOnly<Search>) ->
 pub simd fn LongPacket.avoid<words>(self, row: Likeness<words, 1>) -> Plan<words, 1> {
   proved require row.is_confined() and @is_in_search(row.search(0, -1))
 
-  if @is_literal { return break_literal(row, @end) }
+  if @is_literal { return break_literal(row, proof_only(@start), @end) }
   proof ends_changed(row.search(0, -1), @start, @end)
   covered = Marks<words, 1>.below(@end).without(Marks<words, 1>.below(@start))
   break_repeat(row, Run {
@@ -97,12 +98,27 @@ pub simd fn LongPacket.avoid<words>(self, row: Likeness<words, 1>) -> Plan<words
 
 // A literal grows from its end, so it's the last 64 bytes that fill one, and nothing can join
 // those. If that parts the two bytes of an SD, then the S is left to a copy.
-inline fn break_literal<words>(row: Likeness<words, 1>, end: Int) -> Plan<words, 1> {
-  proved require row.is_confined() and end <= row.size
+inline fn break_literal<words>(
+  row: Likeness<words, 1>,
+  start: ProofOnly<Int>,
+  end: Int,
+) -> Plan<words, 1> {
+  spec long = LongLiteral { row: row.pattern(0), start, end }
+
+  proved require row.is_confined() and long.is_valid()
+  claim result.layout(0).is_best(row.pattern(0))
 
   full = end - Kind.literal.max_count
   parts_pair = row.same.within(row.joins).has(full - 1)
-  plan.cheapest(row, Marks<words, 1>.only(full - Int(parts_pair)))
+  closed = Marks<words, 1>.only(full - Int(parts_pair))
+
+  spec literal = LongLiteral { row: row.pattern(0), start, end }
+  proof long_literal.mended_is_best(literal)
+  prove closed.at(0, literal.mended().closed)
+  prove plan.position_of(closed) == literal.mended().closed
+  packets = plan.cheapest(row, closed)
+  proof best_layout(packets.layout(0), literal.mended(), literal.row)
+  packets
 }
 
 // The bytes that one repeat would have covered. `changes` are its D's, and there's at least one.

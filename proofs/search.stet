@@ -285,3 +285,27 @@ pub proof fn stays_unchanged(search: Search, start: Int, at: Int) {
   unfold search.changed(at)
   if start < at { stays_unchanged(search, start, at - 1) }
 }
+
+pub proof fn stays_changed(search: Search, start: Int, at: Int) {
+  require 0 <= start <= at, not search.same(start), search.pattern.can_repeat(start, at + 1)
+  decreases at - start
+  claim search.changed(at)
+
+  unfold search.changed(at)
+  if start < at { stays_changed(search, start, at - 1) }
+}
+
+// What a row costs from a position on depends on nothing to the left of it.
+pub proof fn same_to_right(a: Search, b: Search, at: Int) {
+  require a.pattern.same == b.pattern.same, a.closed <= at, b.closed <= at, 0 <= at
+  require every i in at + 1..a.size() { a.joined(i) == b.joined(i) }
+  decreases max(a.size() - at, 0)
+  claim a.cost(at) == b.cost(at)
+  claim if a.closed < at and b.closed < at and a.joined(at) == b.joined(at) {
+    a.costs(at) == b.costs(at)
+  }
+
+  unfold a.costs(at)
+  unfold b.costs(at)
+  if at < a.size() { same_to_right(a, b, at + 1) }
+}
