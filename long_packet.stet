@@ -9,8 +9,13 @@ part proofs/long_packet
 import ./marks { Marks, outer_bits }
 import ./packet { Kind }
 import ./plan { Likeness, Plan }
-import ./proofs/layout { best_layout, ends_changed, is_long_packet, long_packet_found }
+import ./proofs/fewest { Pattern }
+import ./proofs/layout {
+  best_layout, ends_changed, first_flag, is_best_search, is_long_packet, last_flag,
+  long_packet_found,
+}
 import ./proofs/long_literal { LongLiteral }
+import ./proofs/long_repeat { broken, LongRepeat }
 import ./proofs/search { Search }
 
 // Whether row `r` has a packet that's too long. It has no branches, so it suits vectors.
@@ -83,6 +88,7 @@ pub inline fn find<words>(packets: Plan<words, 1>, search: ProofOnly<Search>) ->
 // Returns the cheapest packets that fit the limit.
 pub simd fn LongPacket.avoid<words>(self, row: Likeness<words, 1>) -> Plan<words, 1> {
   proved require row.is_confined() and @is_in_search(row.search(0, -1))
+  claim result.layout(0).is_best(row.pattern(0))
 
   if @is_literal { return break_literal(row, proof_only(@start), @end) }
   proof ends_changed(row.search(0, -1), @start, @end)
@@ -138,12 +144,29 @@ inline fn Run.cost_from(self, at: Int) -> Int {
   2 - Int(@is_next_open & (at == @end - 1))
 }
 
+spec fn Run.in_row(self, row: Pattern) -> LongRepeat {
+  flags = @changes.flags(0)
+  LongRepeat {
+    row,
+    start: @start,
+    end: @end,
+    first: first_flag(flags, 0),
+    last: last_flag(flags, flags.size),
+  }
+}
+
 const longest_repeat = Kind.repeat.max_count
 
 inline fn break_repeat<words>(row: Likeness<words, 1>, run: Run<words>) -> Plan<words, 1> {
-  proved require row.is_confined() and run.start + 64 < run.end <= row.size
-  proved require not run.changes.is_empty() and run.changes.last() < run.end
+  spec given = run.in_row(row.pattern(0))
 
+  proved require row.is_confined() and given.is_valid()
+  proved require run.is_next_open == given.plain().open(run.end)
+    and run.is_next_same == given.row.is_same(run.end)
+  claim result.layout(0).is_best(row.pattern(0))
+
+  spec long = run.in_row(row.pattern(0))
+  prove run.changes.first() == long.first and run.changes.last() == long.last
   (start, end, first_change) = (run.start, run.end, run.changes.first())
   left_over = run.cost_from(start + longest_repeat)
 
@@ -152,21 +175,44 @@ inline fn break_repeat<words>(row: Likeness<words, 1>, run: Run<words>) -> Plan<
   later_end = start + 1 + longest_repeat
   if first_change == start and start > 0 and left_over == 2 and run.cost_from(later_end) == 0 {
     packets = with_breaks(row, start + 1, later_end)
-    if packets.literal.without(packets.starts).has(start) { return packets }
+    if packets.literal.without(packets.starts).has(start) {
+      proof long_repeat.later_is_best(long)
+      return packets
+    }
   }
 
   // A copy of the bytes before the first D costs one, and lets the repeat reach further.
   if run.cost_from(first_change + longest_repeat) < left_over {
+    proof long_repeat.after_copy_is_best(long)
     return with_breaks(row, first_change, min(first_change + longest_repeat, end))
   }
 
+  proof long_repeat.at_start_is_best(long)
   with_breaks(row, start + longest_repeat, end)
 }
 
 // Plans the row as if the bytes at `a` and `b` differed from those to their left.
 inline fn with_breaks<words>(row: Likeness<words, 1>, a: Int, b: Int) -> Plan<words, 1> {
+  spec search = broken(row.pattern(0), a, b)
+
   proved require row.is_confined() and a <= b <= row.size
+  claim result.layout(0).follows(search)
+  claim if is_best_search(search, row.pattern(0)) { result.layout(0).is_best(row.pattern(0)) }
 
   breaks = Marks<words, 1>.only(a - 1).plus(Marks<words, 1>.only(b - 1))
-  plan.cheapest(Likeness { ..row, joins: row.joins.without(breaks) }, Marks<words, 1>.empty())
+  parted = Likeness { ..row, joins: row.joins.without(breaks) }
+  packets = plan.cheapest(parted, Marks<words, 1>.empty())
+  proof {
+    mended = broken(row.pattern(0), a, b)
+    prove every at in 0..row.size { parted.pattern(0).joins[at] == mended.pattern.joins[at] } by {
+      prove parted.joins.flags(0)[at] == (row.joins.flags(0)[at] and at + 1 != a and at + 1 != b)
+    }
+
+    prove parted.search(0, -1) == mended
+    if is_best_search(mended, row.pattern(0)) {
+      best_layout(packets.layout(0), mended, row.pattern(0))
+    }
+  }
+
+  packets
 }

@@ -145,3 +145,12 @@ pub proof fn at_most_two_each(row: Pattern, at: Int) {
     at_most_two_each(row, at + 1)
   }
 }
+
+// A packet is either a copy, which stops before a changed byte, or takes two bytes or more.
+pub proof fn copy_or_two(row: Pattern, at: Int, change: Int) {
+  require 0 <= at <= change < row.size(), not row.is_same(change)
+  claim row.fewest(at) >= min(1 + row.fewest(change), 2 + row.fewest(at + 64))
+
+  header = row.first_header(at)
+  less_costs_no_more(row, at + covered(header), if header < 128 { change } else { at + 64 })
+}

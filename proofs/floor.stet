@@ -15,7 +15,7 @@ pub spec fn is_floor_but_literal(search: Search, row: Pattern, at: Int) -> Bool 
   costs = search.costs(at)
   costs.fresh <= row.fewest(at) and every end in at..row.size() + 1 {
     (not row.can_copy(at, end) or costs.in_copy <= row.fewest(end))
-      and (not row.can_repeat(at - 1, end) or costs.in_repeat <= row.fewest(end))
+      and (end > at + 63 or not row.can_repeat(at - 1, end) or costs.in_repeat <= row.fewest(end))
   }
 }
 

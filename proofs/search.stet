@@ -105,6 +105,10 @@ pub spec fn Search.costs(self, at: Int) -> Costs {
   opaque
 
   decreases max(@size() - at, 0)
+  claim result.fresh >= 0
+    and result.in_literal >= 0
+    and result.in_copy >= 0
+    and result.in_repeat >= 0
 
   if at >= @size() {
     return Costs { fresh: 0, in_literal: 0, in_copy: 0, in_repeat: 0 }
@@ -308,4 +312,94 @@ pub proof fn same_to_right(a: Search, b: Search, at: Int) {
   unfold a.costs(at)
   unfold b.costs(at)
   if at < a.size() { same_to_right(a, b, at + 1) }
+}
+
+// Whether two searches see the same runs before `end`.
+pub spec fn is_alike(a: Search, b: Search, end: Int) -> Bool {
+  a.closed == -1
+    and b.closed == -1
+    and a.pattern.same == b.pattern.same
+    and every at in 0..end { a.joined(at) == b.joined(at) }
+}
+
+// The choices before `end` depend on nothing after it but whether it's open.
+pub proof fn same_to_left(a: Search, b: Search, at: Int, end: Int) {
+  require is_alike(a, b, end + 1), a.open(end) == b.open(end), -1 <= at < end
+  decreases at + 1
+  claim a.literal(at) == b.literal(at) and a.repeat(at) == b.repeat(at)
+
+  unfold a.literal(at)
+  unfold b.literal(at)
+  unfold a.repeat(at)
+  unfold b.repeat(at)
+  if at >= 0 {
+    same_to_left(a, b, at - 1, end)
+    same_changes(a, b, at - 1)
+    same_open(a, b, at, end)
+    same_open(a, b, at + 1, end)
+  }
+}
+
+proof fn same_changes(a: Search, b: Search, at: Int) {
+  require is_alike(a, b, at + 1), -1 <= at
+  decreases at + 1
+  claim a.changed(at) == b.changed(at)
+
+  unfold a.changed(at)
+  unfold b.changed(at)
+  if at >= 0 { same_changes(a, b, at - 1) }
+}
+
+proof fn same_open(a: Search, b: Search, at: Int, end: Int) {
+  require is_alike(a, b, end + 1), a.open(end) == b.open(end), 0 <= at <= end
+  decreases end - at
+  claim a.open(at) == b.open(at)
+
+  if at < end {
+    same_open(a, b, at + 1, end)
+    same_changes(a, b, at - 1)
+    same_changes(a, b, at)
+    unfold a.open(at)
+    unfold b.open(at)
+  }
+}
+
+// A search does at least as well as it would by making another's choices up to `at`.
+pub proof fn could_follow(search: Search, other: Search, at: Int) {
+  require is_alike(search, other, at + 1), 0 <= at < search.size()
+  decreases at
+  claim search.cost(0) <= other.spent(at + 1) + other.after(at, search.costs(at + 1))
+
+  on_course(other, at)
+  unfold other.spent(at + 1)
+  unfold other.spent(0)
+  unfold search.costs(at)
+  if at > 0 {
+    could_follow(search, other, at - 1)
+    on_course(other, at - 1)
+    settled(search, at)
+  }
+}
+
+pub proof fn by_copy(search: Search, from: Int, to: Int) {
+  require search.is_allowed(), 0 <= from <= to <= search.size(), search.pattern.can_copy(from, to)
+  decreases to - from
+  claim search.costs(from).in_copy <= search.cost(to) and search.cost(from) <= 1 + search.cost(to)
+
+  if from == to {
+    settled(search, to)
+  } else {
+    by_copy(search, from + 1, to)
+    unfold search.costs(from)
+  }
+}
+
+pub proof fn by_repeat(search: Search, from: Int, to: Int) {
+  require search.is_allowed(), 0 <= from < to <= search.size(), search.pattern.can_repeat(from, to)
+  decreases to - from
+  claim search.cost(from) <= 2 + search.cost(to)
+  claim if search.joined(from) { search.costs(from).in_repeat <= search.cost(to) }
+
+  unfold search.costs(from)
+  if from + 1 == to { settled(search, to) } else { by_repeat(search, from + 1, to) }
 }
