@@ -4,7 +4,7 @@ part proofs/batch
 
 import ./blocks
 import ./long_packet
-import ./marks { Marks }
+import ./marks { clear_first, Marks }
 import ./packet { Header }
 import ./plan { Likeness, Plan }
 import ./proofs/fewest { Pattern }
@@ -158,7 +158,14 @@ simd fn Changed.write(self, dots: [u8], row_size: Size, rows: Size, edit packed:
     done = number + 1
 
     row = dots[number * row_size..][..64 * words + margin]
-    size = writing.write(@plans.row(r), row, row_size, edit packed, size)
+    size = writing.write(
+      @plans.row(r),
+      proof_only(@pattern(r, row_size)),
+      row,
+      row_size,
+      edit packed,
+      size,
+    )
   }
 
   blocks.store(edit packed, size, copies)

@@ -45,6 +45,14 @@ pub proof fn outer_bits(word: u64) {
   }
 }
 
+pub proof fn clear_first(word: u64) {
+  require word != 0
+  claim has_bit(word, word.trailing_zeros()) and word & (word - 1) < word
+  claim every k in 0..64 {
+    has_bit(word & (word - 1), k) == (has_bit(word, k) and k != word.trailing_zeros())
+  }
+}
+
 // Builds the sets from `word(w, r)`, which is word `w` of row `r`.
 pub inline fn Marks.by_word(word: fn(Int, Int) -> u64) -> Marks<words, rows> {
   claim every w in 0..words {

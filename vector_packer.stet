@@ -7,6 +7,9 @@ import ./long_packet
 import ./marks { Marks }
 import ./packet { Header }
 import ./plan { Likeness }
+import ./proofs/fewest { at_most_literals, pattern_of }
+import ./proofs/layout { best_if_short, is_pattern }
+import ./proofs/packing { one_row, packs, unchanged_row }
 import ./writing { margin }
 
 // With fewer rows than this, a batch takes longer to set up than it saves.
@@ -39,9 +42,21 @@ pub fn pack<words>(dots: [u8], row_size: Size, edit above: List<u8>, edit stream
 pub simd fn pack_row<words>(dots: [u8], edit above: [u8], edit stream: List<u8>) {
   require blocks.fits<words>(dots.size), above.size == 64 * words + margin
 
+  claim terminates
+  claim never panics
+  claim (old stream).is_prefix_of(stream)
+    and packs(stream[old stream.size..], dots, (old above)[..dots.size], dots.size)
+  claim above[..dots.size] == dots
+
   same = equal<words>(dots, above[..dots.size])
   if Marks<words, 1>.whole_row(dots.size).without(same).is_empty() {
+    prove above[..dots.size] == dots by {
+      prove every at in 0..dots.size { same.at(0, at) }
+    }
+
+    proof unchanged_row(dots)
     stream.push(Header { kind: :above, count: dots.size }.byte())
+    prove stream[old stream.size..] == [u8(dots.size - 1)]
   } else {
     search_row(dots, same, edit above, edit stream)
   }
@@ -54,14 +69,27 @@ simd fn search_row<words>(
   edit stream: List<u8>,
 ) {
   require blocks.fits<words>(dots.size), above.size == 64 * words + margin
+  proved require every at in 0..dots.size { same.at(0, at) == (dots[at] == above[at]) }
 
+  claim terminates
+  claim never panics
+  claim (old stream).is_prefix_of(stream)
+    and packs(stream[old stream.size..], dots, (old above)[..dots.size], dots.size)
+  claim above[..dots.size] == dots
+
+  spec pattern = pattern_of(dots, above[..dots.size])
   joins = equal<words>(dots[..dots.size - 1], dots[1..])
   row = Likeness { same, joins, size: proof_only(dots.size) }.confined(
     Marks<words, 1>.whole_row(dots.size)
   )
+  prove row.pattern(0) == pattern by {
+    is_pattern(same.flags(0), joins.flags(0), dots, above[..dots.size])
+  }
+
   keep<words>(dots, edit above)
 
   var packets = plan.cheapest(row, Marks<words, 1>.empty())
+  proof best_if_short(packets.layout(0), pattern)
   if long_packet.is_in(packets, 0) {
     packets = long_packet.find(packets, proof_only(row.search(0, -1))).avoid(row)
   }
@@ -69,22 +97,34 @@ simd fn search_row<words>(
   // The payloads are taken from `above`, because that has a margin.
   start = stream.size
   stream.extend([u8(0); 65 * words + margin])
-  size = writing.write(packets, above, dots.size, edit stream[start..], 0)
+  proof at_most_literals(pattern)
+  size = writing.write(packets, proof_only(pattern), above, dots.size, edit stream[start..], 0)
+  spec packed = stream[start..][0..size]
   stream.truncate(start + size)
+  prove stream[start..] == packed
+  proof one_row(packed, dots, (old above)[..dots.size])
 }
 
 // A lone row has nothing after it that could be read. So these two take it 32 bytes at a time, and
 // the last 32 overlap the others.
 
 inline fn keep<words>(dots: [u8], edit above: [u8]) {
+  proved require blocks.fits<words>(dots.size) and dots.size <= above.size
+  claim above[..dots.size] == dots
+
   if dots.size < 32 { return above[..dots.size].copy_from(dots) }
   for i in 0..2 * words {
+    invariant every k in 0..min(32 * i, dots.size) { above[k] == dots[k] }
+
     at = min(32 * i, dots.size - 32)
     above[at..at + 32].copy_from(dots[at..at + 32])
   }
 }
 
 inline fn equal<words>(a: [u8], b: [u8]) -> Marks<words, 1> {
+  proved require 1 <= words <= 2 and 64 * (words - 1) <= a.size <= 64 * words and b.size == a.size
+  claim every at in 0..a.size { result.at(0, at) == (a[at] == b[at]) }
+
   size = a.size
   var low: u64 = 0, high: u64 = 0
   if words > 1 {
@@ -94,12 +134,21 @@ inline fn equal<words>(a: [u8], b: [u8]) -> Marks<words, 1> {
   } else if size >= 32 {
     low = equal_at(a, b, 0) | (equal_at(a, b, size - 32) << (size - 32))
   } else {
-    for at in 0..size { low |= u64(Int(a[at] == b[at])) << at }
+    for at in 0..size {
+      invariant every k in 0..64 { has_bit(low, k) == (k < at and a[k] == b[k]) }
+
+      low |= u64(Int(a[at] == b[at])) << at
+    }
   }
 
+  prove every at in 0..min(size, 64) { has_bit(low, at) == (a[at] == b[at]) }
+  prove every at in 64..size { has_bit(high, at - 64) == (a[at] == b[at]) }
   Marks<words, 1>.by_word((w, _) => if w == 0 { low } else { high })
 }
 
 inline fn equal_at(a: [u8], b: [u8], at: Int) -> u64 {
+  proved require 0 <= at <= a.size - 32 and b.size == a.size
+  claim result < 1 << 32 and every i in at..at + 32 { has_bit(result, i - at) == (a[i] == b[i]) }
+
   masks.bitmask_x32(k => a[at + k] == b[at + k])
 }

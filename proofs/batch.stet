@@ -18,11 +18,3 @@ proof fn add_flags(word: u64, flags: u8, first: Int) {
       == (has_bit(word, k) or (first <= k < first + 8 and has_bit(flags, k - first)))
   } by bits
 }
-
-proof fn clear_first(word: u64) {
-  require word != 0
-  claim has_bit(word, word.trailing_zeros()) and word & (word - 1) < word
-  claim every k in 0..64 {
-    has_bit(word & (word - 1), k) == (has_bit(word, k) and k != word.trailing_zeros())
-  }
-}

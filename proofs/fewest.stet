@@ -154,3 +154,11 @@ pub proof fn copy_or_two(row: Pattern, at: Int, change: Int) {
   header = row.first_header(at)
   less_costs_no_more(row, at + covered(header), if header < 128 { change } else { at + 64 })
 }
+
+pub proof fn at_most_literals(row: Pattern) {
+  require 1 <= row.size() <= 128
+  claim row.fewest(0) <= row.size() + if row.size() <= 64 { 1 } else { 2 }
+
+  no_header_beats(row, 0, u8(127 + min(row.size(), 64)))
+  if row.size() > 64 { no_header_beats(row, 64, u8(63 + row.size())) }
+}

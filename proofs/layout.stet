@@ -1,6 +1,7 @@
 // A row's packets as flags, which is how the vector packer has them.
 
-import ./fewest { Pattern }
+import ./fewest { Pattern, pattern_of }
+import ./floor { plain_floor }
 import ./search { on_course, one_packet, Search, spends_least, stays_unchanged }
 
 // The pattern of a row of `size` bytes, from flags that may go on beyond it.
@@ -17,6 +18,13 @@ pub spec fn cut_pattern(same: [Bool], joins: [Bool], size: Int) -> Pattern {
     same: range_list(0, size).map(at => same.get(at) == true),
     joins: range_list(0, size).map(at => at + 1 < size and joins.get(at) == true),
   }
+}
+
+pub proof fn is_pattern(same: [Bool], joins: [Bool], row: [u8], above: [u8]) {
+  require above.size == row.size, row.size <= same.size, row.size <= joins.size
+  require every at in 0..row.size { same[at] == (row[at] == above[at]) }
+  require every at in 0..row.size - 1 { joins[at] == (row[at] == row[at + 1]) }
+  claim cut_pattern(same, joins, row.size) == pattern_of(row, above)
 }
 
 // A Plan of one row. Each list has a flag for every position of the row's words.
@@ -54,7 +62,7 @@ pub spec fn Layout.is_best(self, row: Pattern) -> Bool {
   @spans(row.size())
     and @starts[0]
     and (every at in 0..row.size() { @suits(row, at) })
-    and (every at in 0..row.size() - 64 { not @is_too_long(at) })
+    and (every at in 0..row.size() - 64 { not @is_long_at(at) })
     and @spent(row.size()) <= row.fewest(0)
 }
 
@@ -72,7 +80,7 @@ pub spec fn Layout.suits(self, row: Pattern, at: Int) -> Bool {
 }
 
 // Whether one literal or repeat covers the 65 bytes from `start` on.
-pub spec fn Layout.is_too_long(self, start: Int) -> Bool {
+pub spec fn Layout.is_long_at(self, start: Int) -> Bool {
   (@literal.get(start) == true or @repeat.get(start) == true)
     and every at in start + 1..start + 65 { @starts.get(at) == false }
 }
@@ -112,7 +120,7 @@ pub proof fn best_layout(layout: Layout, search: Search, row: Pattern) {
     unfold search.repeat(at)
   }
 
-  prove every at in 0..row.size() - 64 { not layout.is_too_long(at) } by {
+  prove every at in 0..row.size() - 64 { not layout.is_long_at(at) } by {
     prove not is_too_long(search, at)
   }
 
@@ -208,4 +216,25 @@ pub proof fn ends_changed(search: Search, start: Int, end: Int) {
   on_course(search, end - 1)
   unfold search.repeat(start)
   if search.pattern.can_copy(start, end) { stays_unchanged(search, start, end - 1) }
+}
+
+// If the cheapest packets of any length all fit, then they're the cheapest that do.
+pub proof fn best_if_short(layout: Layout, row: Pattern) {
+  require layout.follows(Search { pattern: row })
+  claim layout.has_long_packet() or layout.is_best(row)
+
+  search = Search { pattern: row }
+  if not layout.has_long_packet() {
+    prove every at in 0..row.size() - 64 { not is_too_long(search, at) } by {
+      if is_too_long(search, at) {
+        one_packet(search, at, at + 65)
+        prove every i in at + 1..at + 65 { not layout.starts[i] }
+        prove layout.literal[63] or layout.repeat[63]
+        prove layout.middle_start() <= at and at + 65 <= layout.middle_end()
+      }
+    }
+
+    plain_floor(search, 0)
+    best_layout(layout, search, row)
+  }
 }

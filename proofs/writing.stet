@@ -1,0 +1,113 @@
+part of writing
+
+// Whether the byte at `at` is the last of its packet.
+spec fn is_end(layout: Layout, size: Int, at: Int) -> Bool {
+  at < size and (at + 1 == size or layout.starts.get(at + 1) == true)
+}
+
+spec fn first_header(layout: Layout, at: Int) -> Int {
+  128 * Int(layout.literal.get(at) == true) + 192 * Int(layout.repeat.get(at) == true)
+}
+
+// Whether the bytes are the layout's packets for `row[..from]`.
+spec fn is_written(bytes: [u8], layout: Layout, row: [u8], pattern: Pattern, from: Int) -> Bool {
+  opaque
+
+  0 <= from <= row.size
+    and (from == row.size or layout.starts.get(from) == true)
+    and spells(bytes, row, pattern, 0, from)
+    and bytes.size == layout.spent(from)
+    and bytes.size + pattern.fewest(from) >= pattern.fewest(0)
+}
+
+proof fn one_kind(layout: Layout, row: Pattern, from: Int, last: Int) {
+  require layout.is_best(row), 0 <= from <= last < row.size(), layout.starts[from]
+  require every at in from + 1..last + 1 { not layout.starts[at] }
+  decreases last - from
+  claim layout.literal[last] == layout.literal[from] and layout.repeat[last] == layout.repeat[from]
+
+  spec spent = layout.spent(last + 1) - layout.spent(from)
+  claim if layout.literal[from] {
+    spent == last - from + 2 and not layout.repeat[from]
+  } else if layout.repeat[from] {
+    spent == 2 and row.can_repeat(from, last + 1)
+  } else {
+    spent == 1 and row.can_copy(from, last + 1)
+  }
+
+  prove layout.suits(row, last) by { unfold layout.is_best(row) }
+  unfold layout.spent(last + 1)
+  if from < last { one_kind(layout, row, from, last - 1) }
+}
+
+proof fn within_fewest(layout: Layout, row: Pattern, end: Int) {
+  require layout.is_best(row), 0 <= end <= row.size()
+  decreases row.size() - end
+  claim layout.spent(end) <= row.fewest(0)
+
+  if end == row.size() {
+    unfold layout.is_best(row)
+  } else {
+    within_fewest(layout, row, end + 1)
+    unfold layout.spent(end + 1)
+  }
+}
+
+proof fn header_fits(layout: Layout, row: Pattern, from: Int, last: Int, header: u8) {
+  require layout.is_best(row), 0 <= from <= last < row.size(), layout.starts[from]
+  require every at in from..last { not is_end(layout, row.size(), at) }
+  require header == (first_header(layout, last) + last - from) % 256
+  claim row.fits(from, header) and covered(header) == last + 1 - from
+  claim layout.spent(last + 1) == layout.spent(from) + meaning.length(header)
+
+  prove every at in from + 1..last + 1 { not layout.starts[at] } by {
+    prove not is_end(layout, row.size(), at - 1)
+  }
+
+  one_kind(layout, row, from, last)
+  prove last < from + 64 or not layout.is_long_at(from) by { unfold layout.is_best(row) }
+}
+
+proof fn next_packet(
+  bytes: [u8],
+  layout: Layout,
+  row: [u8],
+  pattern: Pattern,
+  from: Int,
+  last: Int,
+  header: u8,
+) {
+  require layout.is_best(pattern), pattern.size() == row.size
+  require is_written(bytes, layout, row, pattern, from), 0 <= from <= last
+  require is_end(layout, row.size, last),
+    every at in from..last { not is_end(layout, row.size, at) }
+  require header == (first_header(layout, last) + last - from) % 256
+
+  spec length = meaning.length(header)
+  claim bytes.size + length <= pattern.fewest(0)
+  claim from + length - 1 <= row.size
+    and is_written(
+      bytes + ([header] + row[from..from + length - 1]),
+      layout,
+      row,
+      pattern,
+      last + 1,
+    )
+
+  unfold is_written(bytes, layout, row, pattern, from)
+  header_fits(layout, pattern, from, last, header)
+  within_fewest(layout, pattern, last + 1)
+  no_header_beats(pattern, from, header)
+  packet = [header] + row[from..from + meaning.length(header) - 1]
+  add_packet(bytes, packet, row, pattern, 0, from)
+  unfold is_written(bytes + packet, layout, row, pattern, last + 1)
+}
+
+proof fn all_written(bytes: [u8], layout: Layout, row: [u8], pattern: Pattern) {
+  require layout.is_best(pattern), pattern.size() == row.size
+  require is_written(bytes, layout, row, pattern, row.size)
+  claim is_shortest(bytes, row, pattern)
+
+  unfold is_written(bytes, layout, row, pattern, row.size)
+  within_fewest(layout, pattern, row.size)
+}
