@@ -78,5 +78,9 @@ pub inline fn store_row<words>(edit bytes: [u8], row: [Block; words]) {
 }
 
 pub inline fn equal<words>(a: [Block; words], b: [Block; words]) -> Marks<words, 1> {
+  claim every at in 0..64 * words {
+    result.at(0, at) == (a[at / 64][at % 64] == b[at / 64][at % 64])
+  }
+
   Marks<words, 1>.by_word((w, _) => masks.bitmask_x64(k => a[w][k] == b[w][k]))
 }

@@ -128,3 +128,20 @@ pub proof fn next_row(size: Int, row_size: Int, start: Int) {
   claim start + row_size <= size and (start + row_size) % row_size == 0
   claim start == 0 or start >= row_size
 }
+
+// Whether the bytes are for the rows from `start` to `end`, which follow at least one other.
+pub spec fn packs_later(bytes: [u8], dots: [u8], row_size: Int, start: Int, end: Int) -> Bool {
+  0 < row_size <= start <= end <= dots.size
+    and packs(bytes, dots[start..end], dots[start - row_size..start], row_size)
+}
+
+pub proof fn add_later_rows(bytes: [u8], more: [u8], dots: [u8], size: Int, start: Int, end: Int) {
+  require packs_later(bytes, dots, size, size, start), packs_later(more, dots, size, start, end)
+  claim packs_later(bytes + more, dots, size, size, end)
+
+  (above, rest) = (dots[0..size], dots[size..])
+  prove rest[..start - size] == dots[size..start] and rest[..end - size] == dots[size..end]
+  prove rest[start - size..end - size] == dots[start..end]
+  prove row_before(rest, above, size, start - size) == dots[start - size..start]
+  add_rows(bytes, more, rest, above, size, start - size, end - size)
+}
