@@ -12,6 +12,7 @@ import ./proofs/packing {
   add_packet, add_rows, is_shortest, next_row, one_row, packs, row_before, spells,
 }
 import ./vector_packer
+import ./writing { margin }
 
 // The dots didn't divide into whole rows, and `extra_bytes` were left over.
 pub data PartialRow { extra_bytes: Size }
@@ -37,11 +38,31 @@ pub type Packer {
   costs: List<Int> = [],
 }
   claim @headers.size <= @row_size and @costs.size <= @row_size + 1
+  claim @above.is_empty()
+    or @above.size == if @row_size <= 128 { @row_size.round_up(64) + margin } else { @row_size }
 
-pub fn Packer.new(row_size: RowSize) -> Packer { Packer { row_size } }
+pub fn Packer.new(row_size: RowSize) -> Packer {
+  claim result.row_size == row_size and result.last_row().is_empty()
+
+  Packer { row_size }
+}
+
+// The row that the next one may copy from, which is empty if there's none.
+pub spec fn Packer.last_row(self) -> [u8] { @above.first_items(@row_size) }
 
 // Appends the packets for any number of whole rows to `stream`. If it fails, nothing has changed.
 pub fn Packer.pack(edit self, dots: [u8], edit stream: List<u8>) fails PartialRow {
+  claim terminates
+  claim never panics
+  claim fails == (dots.size % @row_size != 0)
+  claim if fails PartialRow { extra_bytes } { extra_bytes == dots.size % @row_size }
+  claim if fails or dots.is_empty() { identical(self, old self) and stream == old stream }
+  claim @row_size == old @row_size and (old stream).is_prefix_of(stream)
+  claim if succeeds and not dots.is_empty() { @last_row() == dots.last_items(@row_size) }
+  claim if succeeds {
+    packs(stream[old stream.size..], dots, (old self).last_row(), @row_size)
+  }
+
   // A till that sends each row as it's drawn comes this way, so it's kept short.
   if dots.size == @row_size and not @above.is_empty() {
     if dots.size <= 64 {
@@ -57,6 +78,17 @@ pub fn Packer.pack(edit self, dots: [u8], edit stream: List<u8>) fails PartialRo
 }
 
 fn Packer.pack_rows(edit self, dots: [u8], edit stream: List<u8>) fails PartialRow {
+  claim terminates
+  claim never panics
+  claim fails == (dots.size % @row_size != 0)
+  claim if fails PartialRow { extra_bytes } { extra_bytes == dots.size % @row_size }
+  claim if fails or dots.is_empty() { identical(self, old self) and stream == old stream }
+  claim @row_size == old @row_size and (old stream).is_prefix_of(stream)
+  claim if succeeds and not dots.is_empty() { @last_row() == dots.last_items(@row_size) }
+  claim if succeeds {
+    packs(stream[old stream.size..], dots, (old self).last_row(), @row_size)
+  }
+
   extra_bytes = dots.size % @row_size
   if extra_bytes > 0 { fail PartialRow { extra_bytes } }
   if dots.is_empty() { return }

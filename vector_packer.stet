@@ -9,7 +9,9 @@ import ./packet { Header }
 import ./plan { Likeness }
 import ./proofs/fewest { at_most_literals, pattern_of }
 import ./proofs/layout { best_if_short, is_pattern }
-import ./proofs/packing { one_row, packs, unchanged_row }
+import ./proofs/packing {
+  add_later_rows, add_rows, next_row, one_row, packs, packs_later, same_pattern, unchanged_row,
+}
 import ./writing { margin }
 
 // With fewer rows than this, a batch takes longer to set up than it saves.
@@ -18,24 +20,54 @@ const fewest_for_batch = 16
 // Packs one or more whole rows. `above` is the previous row, with padding, or is empty.
 pub fn pack<words>(dots: [u8], row_size: Size, edit above: List<u8>, edit stream: List<u8>) {
   require blocks.fits<words>(row_size)
+  proved require dots.size > 0 and dots.size % row_size == 0
+  proved require above.is_empty() or above.size == 64 * words + margin
 
+  claim terminates
+  claim never panics
+  claim (old stream).is_prefix_of(stream)
+    and packs(stream[old stream.size..], dots, (old above).first_items(row_size), row_size)
+  claim above.size == 64 * words + margin and above[..row_size] == dots.last_items(row_size)
+
+  spec last_row = above.first_items(row_size)
+  proof next_row(dots.size, row_size, 0)
   if above.is_empty() {
     // A first row can't copy, so it's given a row above that matches none of its bytes.
     above.grow_to(64 * words + margin, 0)
     for at in 0..row_size { above[at] = ~dots[at] }
+    prove every at in 0..row_size { above[at] != dots[at] }
   }
 
+  spec first_above = above[..row_size]
+  prove pattern_of(dots[..row_size], first_above) == pattern_of(dots[..row_size], last_row)
   pack_row<words>(dots[..row_size], edit above, edit stream)
+  spec first = stream[old stream.size..]
+  proof same_pattern(first, dots[..row_size], first_above, last_row)
+
   var start = row_size
+  spec var later: [u8] = []
   if dots.size >= fewest_for_batch * row_size {
     start = batch.pack<words>(dots, row_size, edit stream)
     above[..row_size].copy_from(dots[start - row_size..start])
+    spec later = stream[old stream.size + first.size..]
   }
 
   while start < dots.size {
+    invariant start % row_size == 0 and packs_later(later, dots, row_size, row_size, start)
+    invariant stream == old stream + first + later
+    invariant above.size == 64 * words + margin
+      and above[..row_size] == dots[start - row_size..start]
+
+    proof next_row(dots.size, row_size, start)
+    spec before = stream.size
     pack_row<words>(dots[start..start + row_size], edit above, edit stream)
+    proof add_later_rows(later, stream[before..], dots, row_size, start, start + row_size)
+    spec later = later + stream[before..]
     start += row_size
   }
+
+  prove stream[old stream.size..] == first + later
+  proof add_rows(first, later, dots, last_row, row_size, row_size, dots.size)
 }
 
 // An unchanged row needs no search, since a copy is both the cheapest packet and the longest.

@@ -75,6 +75,14 @@ pub proof fn one_row(bytes: [u8], row: [u8], above: [u8]) {
   unfold packs(bytes, row, above, row.size)
 }
 
+pub proof fn same_pattern(bytes: [u8], row: [u8], above: [u8], other: [u8]) {
+  require packs(bytes, row, above, row.size), pattern_of(row, above) == pattern_of(row, other)
+  claim packs(bytes, row, other, row.size)
+
+  unfold packs(bytes, row, above, row.size)
+  unfold packs(bytes, row, other, row.size)
+}
+
 pub proof fn unchanged_row(row: [u8]) {
   require 1 <= row.size <= 128
   claim packs([u8(row.size - 1)], row, row, row.size)
