@@ -1,5 +1,5 @@
-// What a stream means and how long it takes, for the printer's claims. It shares no code or
-// constants with the printer, so that one slip can't change both.
+// What a stream means and how long it takes, for the claims on the packer and the printer. It
+// shares no code or constants with them, so that one slip can't change both.
 
 import ./printer { Reason }
 
@@ -62,6 +62,28 @@ pub spec fn all_dots(stream: [u8], offset: Int, above: [u8], has_above: Bool) ->
   end = row_end(stream, offset, above.size, has_above) else return []
   row = row_dots(stream, offset, above)
   row + all_dots(stream, end, row, true)
+}
+
+// Whether a printer that holds the row `above` accepts the stream, and prints just these dots.
+pub spec fn prints(stream: [u8], dots: [u8], above: [u8], has_above: Bool) -> Bool {
+  is_valid(stream, 0, above.size, has_above) and all_dots(stream, 0, above, has_above) == dots
+}
+
+// Whether it does, and wouldn't for any shorter stream.
+pub spec fn is_shortest(stream: [u8], dots: [u8], above: [u8], has_above: Bool) -> Bool {
+  prints(stream, dots, above, has_above) and every other: List<u8> {
+    not prints(other, dots, above, has_above) or stream.size <= other.size
+  }
+}
+
+// Whether the stream is a shortest one for these dots, under the row `above`. If that's empty, the
+// stream has to be a shortest one for a printer with no row, and print the same on any other.
+pub spec fn sends_best(stream: [u8], dots: [u8], above: [u8], row_size: Int) -> Bool {
+  if above.size > 0 { return is_shortest(stream, dots, above, true) }
+  every held: List<u8> {
+    held.size != row_size
+      or (is_shortest(stream, dots, held, false) and prints(stream, dots, held, true))
+  }
 }
 
 pub spec data Fault { reason: Reason, offset: Int }

@@ -3,7 +3,7 @@
 
 part proofs/packer
 
-import ./meaning { covered, length }
+import ./meaning { covered, length, sends_best }
 import ./packet { Header, Kind, RowSize }
 import ./proofs/fewest {
   at_most_two_each, less_costs_no_more, longest_copy_is_best, no_header_beats, Pattern, pattern_of,
@@ -11,6 +11,7 @@ import ./proofs/fewest {
 import ./proofs/packing {
   add_packet, add_rows, is_shortest, next_row, one_row, packs, row_before, spells,
 }
+import ./proofs/round_trip { packed_is_best }
 import ./vector_packer
 import ./writing { margin }
 
@@ -60,7 +61,15 @@ pub fn Packer.pack(edit self, dots: [u8], edit stream: List<u8>) fails PartialRo
   claim @row_size == old @row_size and (old stream).is_prefix_of(stream)
   claim if succeeds and not dots.is_empty() { @last_row() == dots.last_items(@row_size) }
   claim if succeeds {
-    packs(stream[old stream.size..], dots, (old self).last_row(), @row_size)
+    sends_best(stream[old stream.size..], dots, (old self).last_row(), @row_size)
+  }
+
+  prove every bytes: List<u8> {
+    if packs(bytes, dots, @last_row(), @row_size) {
+      sends_best(bytes, dots, @last_row(), @row_size)
+    }
+  } by {
+    packed_is_best(bytes, dots, @last_row(), @row_size)
   }
 
   // A till that sends each row as it's drawn comes this way, so it's kept short.

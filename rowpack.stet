@@ -21,8 +21,18 @@ pub type Baud = printer.Baud
 // Packs a picture whose rows lie end to end in `dots`. The stream doesn't depend on what was
 // printed before it, so it can be kept and sent again, or joined to another.
 pub fn pack(dots: [u8], row_size: RowSize) -> List<u8> fails PartialRow {
+  claim terminates
+  claim never panics
   claim fails == (dots.size % row_size != 0)
-  tested claim if succeeds and not dots.is_empty() { unpack(result, row_size) == dots }
+  claim if succeeds { meaning.sends_best(result, dots, [], row_size) }
+
+  // The real printer ends up with these dots, and wouldn't for any shorter stream.
+  claim if succeeds { unpack(result, row_size) == dots }
+  claim every other: List<u8> {
+    if succeeds and unpack(other, row_size) returns paper {
+      paper != dots or result.size <= other.size
+    }
+  }
 
   var stream = List<u8>(), rows = Packer.new(row_size)
   rows.pack(dots, edit stream)
