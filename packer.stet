@@ -40,13 +40,16 @@ pub type Packer {
 }
   claim @headers.size <= @row_size and @costs.size <= @row_size + 1
   claim @above.is_empty()
-    or @above.size == if @row_size <= 128 { @row_size.round_up(64) + margin } else { @row_size }
+    or @above.size
+      == if @row_size <= 128 { 64 * @row_size.ceil_div(64) + margin } else { @row_size }
 
 pub fn Packer.new(row_size: RowSize) -> Packer {
   claim result.row_size == row_size and result.last_row().is_empty()
 
   Packer { row_size }
 }
+
+pub spec fn Packer.width(self) -> Int { @row_size }
 
 // The row that the next one may copy from, which is empty if there's none.
 pub spec fn Packer.last_row(self) -> [u8] { @above.first_items(@row_size) }

@@ -47,6 +47,13 @@ pub fn Printer.new(row_size: RowSize, baud: Baud = 9600) -> Printer {
   Printer { row: List.filled(row_size, u8(0)), baud }
 }
 
+pub spec fn Printer.width(self) -> Int { @row.size }
+
+// The row that the next one may copy from, which is empty if there's none.
+pub spec fn Printer.last_row(self) -> [u8] {
+  if @has_row { @row } else { [] }
+}
+
 // How long the line has taken to carry every byte so far, including those of a refused stream.
 pub fn Printer.time_on_line(self) -> Duration {
   claim is_line_time(result, @bytes_received, @baud)

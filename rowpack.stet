@@ -41,6 +41,8 @@ pub fn pack(dots: [u8], row_size: RowSize) -> List<u8> fails PartialRow {
 
 // Returns the dots that a new printer would print for this stream.
 pub fn unpack(stream: [u8], row_size: RowSize) -> List<u8> fails Refused {
+  claim terminates
+  claim never panics
   claim fails == not meaning.is_valid(stream, 0, row_size, false)
   claim if succeeds {
     result == meaning.all_dots(stream, 0, List.filled(row_size, u8(0)), false)

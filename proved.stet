@@ -1,0 +1,22 @@
+// A law about a packer and a printer together, which only proofs use.
+
+import ./rowpack { Packer, PartialRow, Printer, Refused }
+
+// Whether the printer has the row that the packer may copy from. A new packer needs none, so it's
+// in step with any printer of its width, even one that has just refused a stream.
+pub spec fn are_in_step(till: Packer, device: Printer) -> Bool {
+  till.width() == device.width()
+    and (till.last_row().is_empty() or till.last_row() == device.last_row())
+}
+
+// Each call leaves the two in step, so the paper is right after any series of them.
+pub fn send(edit till: Packer, edit device: Printer, dots: [u8], edit paper: List<u8>)
+    fails PartialRow | Refused {
+  claim if are_in_step(old till, old device) and dots.size % till.width() == 0 {
+    succeeds and paper == old paper + dots and are_in_step(till, device)
+  }
+
+  var stream = List<u8>()
+  till.pack(dots, edit stream)
+  device.print(stream, edit paper)
+}
