@@ -8,8 +8,8 @@ import ./marks { clear_first, Marks, outer_bits }
 import ./packet { Header }
 import ./plan { Likeness, Plan }
 import ./proofs/fewest { at_most_literals, Pattern }
-import ./proofs/layout { best_if_short, cut_pattern, is_pattern }
-import ./proofs/packing { add_later_rows, one_row, packs_later }
+import ./proofs/layout { best_if_short, cut_pattern }
+import ./proofs/packing { add_later_rows, packs_later }
 import ./proofs/batch_rows { add_copies, add_row, row_at, Rows }
 import ./proofs/search { Search }
 import ./writing { margin }
@@ -54,35 +54,27 @@ pub fn pack<words>(dots: [u8], row_size: Size, edit stream: List<u8>) -> Size {
   var packed = [u8(0); max_rows * 65 * words + margin]
   var start = row_size, rows_left = (dots.size - 64 * words - margin) / row_size
   spec var bytes: [u8] = []
-  spec var done = 1
   while rows_left > 0 {
-    invariant start == done * row_size
     invariant rows_left <= 0
       or start + (rows_left - 1) * row_size + 64 * words + margin <= dots.size
     invariant stream == old stream + bytes and packs_later(bytes, dots, row_size, row_size, start)
 
     rows = min(rows_left, max_rows)
     batch: ProofOnly<Rows> = proof_only(Rows { dots: dots[start - row_size..], size: row_size })
-    prove rows * row_size + 64 * words + margin <= batch.dots.size
     changed.find(dots[start - row_size..], row_size, rows)
     changed.search(row_size)
     size = changed.write(batch, dots[start..], row_size, rows, edit packed)
     proof {
       end = start + rows * row_size
-      unfold batch.are_packed(packed[..size], rows)
-      prove batch.dots[row_size..][..rows * row_size] == dots[start..end]
-      prove batch.dots[..row_size] == dots[start - row_size..start]
       add_later_rows(bytes, packed[..size], dots, row_size, start, end)
     }
 
     spec bytes = bytes + packed[..size]
-    spec done += rows
     stream.extend(packed[..size])
     start += rows * row_size
     rows_left -= rows
   }
 
-  prove stream[old stream.size..] == bytes
   start
 }
 
@@ -112,7 +104,6 @@ simd fn Changed.find(edit self, dots: [u8], row_size: Size, rows: Size) {
     proof {
       prove is_loaded(row, dots, start)
       compared_row(batch, number, start, same.flags(0), joins.flags(0))
-      unfold batch.are_unchanged(number_after(@numbers, count), number + 1)
     }
 
     above = row
@@ -226,19 +217,18 @@ simd fn Changed.write(
 
   copies = [Header { kind: :above, count: row_size }.byte(); max_rows]
   var done = 0, size = 0
-  prove batch.are_packed(packed[..0], 0) by { unfold batch.are_packed(packed[..0], 0) }
   for r in 0..@count {
     invariant done == number_after(@numbers, r) and done <= rows and 0 <= size <= 65 * words * done
+
+    // The unchanged rows are written along with the changed one that follows them.
     invariant batch.are_packed(packed[..size], done)
 
     number = Int(@numbers[r])
     spec before = packed[..size] + batch.copies(number - done)
     proof {
-      row_at(batch, number - 1, rows)
       row_at(batch, number, rows)
       add_copies(batch, packed[..size], done, number)
       at_most_literals(batch.pattern(number))
-      prove 0 <= number * row_size <= dots.size - 64 * words - margin
     }
 
     blocks.store(edit packed, size, copies)
@@ -258,15 +248,10 @@ simd fn Changed.write(
     )
     proof {
       more = packed[before.size..size]
-      one_row(more, batch.row(number), batch.row(number - 1))
       add_row(batch, before, more, number)
-      prove packed[..size] == before + more
     }
   }
 
-  spec all = packed[..size] + batch.copies(rows - done)
-  proof add_copies(batch, packed[..size], done, rows)
   blocks.store(edit packed, size, copies)
-  prove packed[..size + rows - done] == all
   size + rows - done
 }

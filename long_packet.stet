@@ -121,7 +121,6 @@ inline fn break_literal<words>(
   spec literal = LongLiteral { row: row.pattern(0), start, end }
   proof long_literal.mended_is_best(literal)
   prove closed.at(0, literal.mended().closed)
-  prove plan.position_of(closed) == literal.mended().closed
   packets = plan.cheapest(row, closed)
   proof best_layout(packets.layout(0), literal.mended(), literal.row)
   packets
@@ -166,7 +165,6 @@ inline fn break_repeat<words>(row: Likeness<words, 1>, run: Run<words>) -> Plan<
   claim result.layout(0).is_best(row.pattern(0))
 
   spec long = run.in_row(row.pattern(0))
-  prove run.changes.first() == long.first and run.changes.last() == long.last
   (start, end, first_change) = (run.start, run.end, run.changes.first())
   left_over = run.cost_from(start + longest_repeat)
 

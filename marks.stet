@@ -30,11 +30,6 @@ pub proof fn same_flags<words, a_rows, b_rows>(
 ) {
   require 0 <= r < a_rows, 0 <= s < b_rows, every w in 0..words { a.bits[w][r] == b.bits[w][s] }
   claim a.flags(r) == b.flags(s)
-
-  prove every at in 0..64 * words { a.at(r, at) == b.at(s, at) } by {
-    unfold a.at(r, at)
-    unfold b.at(s, at)
-  }
 }
 
 pub proof fn outer_bits(word: u64) {
@@ -111,13 +106,7 @@ pub inline fn Marks.part<words, rows, count>(self, first: Int) -> Marks<words, c
   proved require 0 <= first and first + count <= rows
   claim every r in 0..count { result.flags(r) == @flags(first + r) }
 
-  some_rows = Marks<words, count>.by_word((w, r) => @bits[w][first + r])
-  prove every r in 0..count { some_rows.flags(r) == @flags(first + r) } by {
-    prove every w in 0..words { some_rows.bits[w][r] == @bits[w][first + r] }
-    same_flags(some_rows, r, self, first + r)
-  }
-
-  some_rows
+  Marks<words, count>.by_word((w, r) => @bits[w][first + r])
 }
 
 pub inline fn Marks.set_part<words, rows, count>(edit self, first: Int, part: Marks<words, count>) {
@@ -375,14 +364,8 @@ pub inline fn Marks.first(self) -> Int {
 
   var at = 64 * words
   for w in reverse 0..words {
-    invariant 64 * w <= at <= 64 * words and (at == 64 * words or @at(0, at))
     invariant every i in 64 * w..at { not @at(0, i) }
 
-    prove every i in 64 * w..64 * w + 64 { @at(0, i) == has_bit(@bits[w][0], i - 64 * w) } by {
-      unfold @at(0, i)
-    }
-
-    proof outer_bits(@bits[w][0])
     at = if @bits[w][0] == 0 { at } else { 64 * w + @bits[w][0].trailing_zeros() }
   }
 

@@ -3,14 +3,12 @@
 
 part proofs/packer
 
-import ./meaning { covered, length, sends_best }
+import ./meaning { covered, sends_best }
 import ./packet { Header, Kind, RowSize }
 import ./proofs/fewest {
   at_most_two_each, less_costs_no_more, longest_copy_is_best, no_header_beats, Pattern, pattern_of,
 }
-import ./proofs/packing {
-  add_packet, add_rows, is_shortest, next_row, one_row, packs, row_before, spells,
-}
+import ./proofs/packing { add_packet, add_rows, is_shortest, packs, spells }
 import ./proofs/round_trip { packed_is_best }
 import ./vector_packer
 import ./writing { margin }
@@ -132,7 +130,6 @@ fn Packer.pack_wide_rows(edit self, dots: [u8], edit stream: List<u8>) {
     invariant start % @row_size == 0 and start <= dots.size
     invariant stream == old stream + packed and packs(packed, dots[..start], @above, @row_size)
 
-    proof next_row(dots.size, @row_size, start)
     row = dots[start..start + @row_size]
     above = if start == 0 { @above[..] } else { dots[start - @row_size..start] }
     spec before = stream.size
@@ -144,14 +141,12 @@ fn Packer.pack_wide_rows(edit self, dots: [u8], edit stream: List<u8>) {
     }
 
     proof {
-      one_row(stream[before..], row, above)
       add_rows(packed, stream[before..], dots, @above, @row_size, start, start + @row_size)
     }
 
     spec packed = packed + stream[before..]
   }
 
-  prove stream[old stream.size..] == packed and packs(packed, dots, @above, @row_size)
   @above.clear()
   @above.extend(dots.last_items(@row_size))
 }
@@ -182,7 +177,7 @@ fn choose_headers(row: [u8], above: [u8], edit headers: [u8], edit costs: [Int])
     invariant every i in at..row.size { pattern.is_best(i, headers[i]) }
     invariant is_longest_copy(pattern, at, copy_count)
     invariant is_longest_repeat(pattern, at, repeat_count)
-    invariant is_best_literal(pattern, at, literal_count)
+    invariant is_best_literal(pattern, at, literal_count)  // It's the shortest of those that tie.
 
     proof grow_literal(pattern, at, literal_count)
     can_copy = above.get(at) == row[at]
@@ -209,7 +204,6 @@ fn choose_headers(row: [u8], above: [u8], edit headers: [u8], edit costs: [Int])
       cost = 1 + costs[at + copy_count]
     }
 
-    prove cost == pattern.fewest(at) and pattern.is_best(at, best.byte())
     headers[at] = best.byte()
     costs[at] = cost
   }
@@ -231,7 +225,6 @@ fn write_packets(row: [u8], pattern: ProofOnly<Pattern>, headers: [u8], edit str
       and packed.size + pattern.fewest(at) == pattern.fewest(0)
 
     header = Header.from_byte(headers[at])
-    prove header.count == covered(headers[at]) and 1 + header.payload_size() == length(headers[at])
     spec packet = [headers[at]] + row[at..at + header.payload_size()]
     proof add_packet(packed, packet, row, pattern, 0, at)
     spec packed = packed + packet
@@ -240,8 +233,6 @@ fn write_packets(row: [u8], pattern: ProofOnly<Pattern>, headers: [u8], edit str
     stream.extend(row[at..at + header.payload_size()])
     at += header.count
   }
-
-  prove stream[old stream.size..] == packed
 }
 
 // Most of a receipt's rows are the same as the one above. They need no search, since a copy is both
@@ -265,6 +256,4 @@ fn write_copy(row: [u8], edit stream: List<u8>) {
     spec packed = packed + [header]
     stream.push(header)
   }
-
-  prove stream[old stream.size..] == packed
 }

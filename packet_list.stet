@@ -9,7 +9,7 @@ import masks
 import ./blocks { Block, by_lane, pick }
 import ./meaning
 import ./proofs/numbering {
-  column_of, count_before, header_of, later_packet, next_packet, offset_of, starts_before,
+  column_of, count_before, header_of, later_packet, offset_of, starts_before,
 }
 
 // The most bytes that are listed at once, and so the most packets.
@@ -68,20 +68,15 @@ pub simd fn PacketList.read(edit self, stream: [u8]) -> Size {
   // Every lane of `entry` says where the block's first header is.
   var count = 0, start = 0, entry = [u8(0); 64]
   while start + 64 <= min(stream.size, longest_stretch) {
-    invariant 0 <= count <= start <= min(stream.size, longest_stretch)
     invariant count == count_before(stream, start)
     invariant every k in 0..64 { entry[k] == offset_of(stream, count) - start }
-    invariant has_packets(@headers, @nexts, stream, count)
 
     proof {
-      starts_before(stream, count, start + 64)
       if count > 0 { starts_before(stream, count - 1, start + 64) }
     }
 
     // The longest literal can pass over a whole block.
     if entry[0] < 64 { count = @read_block(stream, start, count, edit entry) }
-    prove count == count_before(stream, start + 64)
-    prove every k in 0..64 { entry[k] == offset_of(stream, count) - start }
 
     entry = by_lane(k => entry[k] -% 64)
     start += 64
@@ -118,8 +113,6 @@ inline fn PacketList.read_block(
   prove every i in 0..lanes.size {
     bytes[lanes[i]] == header_of(stream, first + i)
       and next[lanes[i]] == offset_of(stream, first + i + 1) - start
-  } by {
-    next_packet(stream, first + i)
   }
 
   prove every i in 0..last { next[lanes[i]] == lanes[i + 1] }
@@ -132,7 +125,6 @@ inline fn PacketList.read_block(
 
   headers = pick(bytes, at)
   wrapped = by_lane(k => nexts[k] +% u8.wrap(start))
-  prove every k in 0..lanes.size { headers[k] == header_of(stream, first + k) }
   prove every k in 0..lanes.size { wrapped[k] == offset_of(stream, first + k + 1) % 256 }
   blocks.store(edit @headers, first, headers)
   blocks.store(edit @nexts, first, wrapped)
@@ -140,8 +132,6 @@ inline fn PacketList.read_block(
     offset_of(stream, n) < stream.size
       and @headers[n] == header_of(stream, n)
       and @nexts[n] == offset_of(stream, n + 1) % 256
-  } by {
-    prove lanes[n - first] == offset_of(stream, n) - start
   }
 
   // This is the last of `nexts`, but this way the next block needn't wait for that.
@@ -196,9 +186,6 @@ inline fn PacketList.add_columns(edit self, stream: ProofOnly<List<u8>>) {
   var column = [u8(0); 64]
   for first in 0..@count by 64 {
     invariant has_columns(@ends, @sources, stream, min(first, @count))
-    invariant if first < @count {
-      every k in 0..64 { column[k] == column_of(stream, first) % 256 }
-    }
 
     headers = blocks.load(@headers, first)
     counts = by_lane(k => covered(headers[k]))
@@ -206,8 +193,6 @@ inline fn PacketList.add_columns(edit self, stream: ProofOnly<List<u8>>) {
     ends = by_lane(k => column[k] +% totals[k])
 
     spec listed = min(64, @count - first)
-    prove every k in 0..listed { headers[k] == header_of(stream, first + k) }
-    prove every k in 0..listed { counts[k] == meaning.covered(header_of(stream, first + k)) }
     prove every k in 0..listed { ends[k] == column_of(stream, first + k + 1) % 256 } by {
       columns_add_up(stream, first, counts, k + 1)
     }
@@ -216,14 +201,8 @@ inline fn PacketList.add_columns(edit self, stream: ProofOnly<List<u8>>) {
 
     nexts = blocks.load(@nexts, first)
     sources = by_lane(k => nexts[k] -% if is_literal(headers[k]) { ends[k] } else { 1 })
-    prove every k in 0..listed { sources[k] == source_of(stream, first + k) % 256 }
     blocks.store(edit @ends, first, ends)
     blocks.store(edit @sources, first, sources)
-    prove every n in first..first + listed {
-      @ends[n] == column_of(stream, n + 1) % 256 and @sources[n] == source_of(stream, n) % 256
-    }
-
-    prove has_columns(@ends, @sources, stream, first + listed)
   }
 }
 

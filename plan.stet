@@ -165,8 +165,6 @@ pub inline fn cheapest<words, rows>(
   changed = different.spread_right(joined)
   prove every r in 0..rows {
     every at in -1..row.size { changed.at(r, at) == row.search(r, cut).changed(at) }
-  } by {
-    changed_matches(row.search(r, cut), changed.flags(r), row.size)
   }
 
   // A run of nothing but S opens at its end. A D that comes before a run can't join a copy.
@@ -208,8 +206,6 @@ pub inline fn cheapest<words, rows>(
 
   prove every r in 0..rows {
     every at in -1..row.size { literal.at(r, at) == row.search(r, cut).literal(at) }
-  } by {
-    literal_matches(row.search(r, cut), literal.flags(r), row.size)
   }
 
   // Any other D is in a repeat, which goes to the run's end. It covers the S's before that D too,
@@ -225,8 +221,6 @@ pub inline fn cheapest<words, rows>(
 
   prove every r in 0..rows {
     every at in -1..row.size { repeat.at(r, at) == row.search(r, cut).repeat(at) }
-  } by {
-    repeat_matches(row.search(r, cut), repeat.flags(r), row.size)
   }
 
   starts = repeat
@@ -242,7 +236,6 @@ pub inline fn cheapest<words, rows>(
   // A repeat starts just after the row.
   prove every r in 0..rows { not open.at(r, row.size) and not open.at(r, row.size + 1) } by {
     unfold row.search(r, cut).open(row.size)
-    unfold row.search(r, cut).open(row.size + 1)
   }
 
   prove if row.size < 64 * words {

@@ -7,7 +7,7 @@ import ./meaning {
   all_dots, first_fault, is_fault, is_line_time, is_valid, row_dots, row_end, row_fault,
 }
 import ./packet { Header, RowSize }
-import ./proofs/reading { is_last, rest_of_stream, size_of_row }
+import ./proofs/reading { rest_of_stream, size_of_row }
 import ./vector_printer
 
 // The line sends a start bit, eight data bits and a stop bit (8N1).
@@ -101,7 +101,6 @@ pub fn Printer.print(edit self, stream: [u8], edit paper: List<u8>) fails Refuse
   // decoded here. That includes the first row after none, and every row that's refused.
   var offset: Size = 0, next_stretch = 0
   while offset < stream.size {
-    invariant @row.size == old @row.size and offset <= stream.size
     invariant is_valid(stream, offset, @row.size, @has_row)
       == is_valid(stream, 0, @row.size, old @has_row)
     invariant first_fault(stream, offset, @row.size, @has_row)
@@ -110,11 +109,6 @@ pub fn Printer.print(edit self, stream: [u8], edit paper: List<u8>) fails Refuse
       == old paper + all_dots(stream, 0, old @row, old @has_row)
     invariant paper.size - old paper.size <= 128 * offset
     invariant (paper.size - old paper.size) % @row.size == 0
-    invariant if offset > 0 {
-      @has_row and is_last(@row, paper)
-    } else {
-      @row == old @row and @has_row == old @has_row
-    }
 
     if @has_row
         and offset >= next_stretch

@@ -8,9 +8,9 @@ import ./marks { Marks }
 import ./packet { Header }
 import ./plan { Likeness }
 import ./proofs/fewest { at_most_literals, pattern_of }
-import ./proofs/layout { best_if_short, is_pattern }
+import ./proofs/layout { best_if_short }
 import ./proofs/packing {
-  add_later_rows, add_rows, next_row, one_row, packs, packs_later, same_pattern, unchanged_row,
+  add_later_rows, add_rows, next_row, packs, packs_later, same_pattern, unchanged_row,
 }
 import ./writing { margin }
 
@@ -39,7 +39,6 @@ pub fn pack<words>(dots: [u8], row_size: Size, edit above: List<u8>, edit stream
   }
 
   spec first_above = above[..row_size]
-  prove pattern_of(dots[..row_size], first_above) == pattern_of(dots[..row_size], last_row)
   pack_row<words>(dots[..row_size], edit above, edit stream)
   spec first = stream[old stream.size..]
   proof same_pattern(first, dots[..row_size], first_above, last_row)
@@ -66,7 +65,7 @@ pub fn pack<words>(dots: [u8], row_size: Size, edit above: List<u8>, edit stream
     start += row_size
   }
 
-  prove stream[old stream.size..] == first + later
+  // The first row was packed under the last call's, and the later ones under this call's own.
   proof add_rows(first, later, dots, last_row, row_size, row_size, dots.size)
 }
 
@@ -82,13 +81,8 @@ pub simd fn pack_row<words>(dots: [u8], edit above: [u8], edit stream: List<u8>)
 
   same = equal<words>(dots, above[..dots.size])
   if Marks<words, 1>.whole_row(dots.size).without(same).is_empty() {
-    prove above[..dots.size] == dots by {
-      prove every at in 0..dots.size { same.at(0, at) }
-    }
-
     proof unchanged_row(dots)
     stream.push(Header { kind: :above, count: dots.size }.byte())
-    prove stream[old stream.size..] == [u8(dots.size - 1)]
   } else {
     search_row(dots, same, edit above, edit stream)
   }
@@ -114,9 +108,7 @@ simd fn search_row<words>(
   row = Likeness { same, joins, size: proof_only(dots.size) }.confined(
     Marks<words, 1>.whole_row(dots.size)
   )
-  prove row.pattern(0) == pattern by {
-    is_pattern(same.flags(0), joins.flags(0), dots, above[..dots.size])
-  }
+  prove row.pattern(0) == pattern
 
   keep<words>(dots, edit above)
 
@@ -131,10 +123,7 @@ simd fn search_row<words>(
   stream.extend([u8(0); 65 * words + margin])
   proof at_most_literals(pattern)
   size = writing.write(packets, proof_only(pattern), above, dots.size, edit stream[start..], 0)
-  spec packed = stream[start..][0..size]
   stream.truncate(start + size)
-  prove stream[start..] == packed
-  proof one_row(packed, dots, (old above)[..dots.size])
 }
 
 // A lone row has nothing after it that could be read. So these two take it 32 bytes at a time, and
@@ -146,8 +135,6 @@ inline fn keep<words>(dots: [u8], edit above: [u8]) {
 
   if dots.size < 32 { return above[..dots.size].copy_from(dots) }
   for i in 0..2 * words {
-    invariant every k in 0..min(32 * i, dots.size) { above[k] == dots[k] }
-
     at = min(32 * i, dots.size - 32)
     above[at..at + 32].copy_from(dots[at..at + 32])
   }
@@ -173,8 +160,6 @@ inline fn equal<words>(a: [u8], b: [u8]) -> Marks<words, 1> {
     }
   }
 
-  prove every at in 0..min(size, 64) { has_bit(low, at) == (a[at] == b[at]) }
-  prove every at in 64..size { has_bit(high, at - 64) == (a[at] == b[at]) }
   Marks<words, 1>.by_word((w, _) => if w == 0 { low } else { high })
 }
 

@@ -214,9 +214,7 @@ inline fn decode<words, most>(
   prove every k in 0..64 {
     ends[k] == if place.packet + k <= known.last { place.end_of(known.stream, k) } else { 255 }
   } by {
-    prove has_bit(in_row, k) == (place.packet + k <= known.last)
     if place.packet + k <= known.last {
-      later_packet(known.stream, place.packet, place.packet + k + 1)
       later_packet(known.stream, place.packet + k + 1, known.last + 1)
     }
   }
@@ -236,7 +234,6 @@ inline fn decode<words, most>(
 
     block = by_lane(k => if is_copy(header[k]) { row[w][k] } else { sent[k] })
     prove every k in 0..min(64, dots.size - 64 * w) { block[k] == dots[64 * w + k] } by {
-      prove place.packet + packet[k] <= known.last
       prove header[k] == packets.headers[place.packet + packet[k]]
       prove source[k] == packets.sources[place.packet + packet[k]] -% u8.wrap(place.offset)
       prove row[w][k] == known.above[64 * w + k]

@@ -3,7 +3,7 @@
 part proofs/writing
 
 import ./blocks { Block, by_lane }
-import ./marks { clear_first, Marks, outer_bits }
+import ./marks { clear_first, Marks }
 import ./meaning { covered }
 import ./packet { Header, Kind }
 import ./plan { Plan }
@@ -47,10 +47,6 @@ pub inline fn write<words>(
 
   var size = start, from = 0
   spec var packed: [u8] = []
-  prove is_written(packed, planned, dots, pattern, 0) by {
-    unfold is_written(packed, planned, dots, pattern, 0)
-    unfold planned.spent(0)
-  }
 
   for w in 0..words {
     invariant 0 <= from <= min(64 * w, row_size) and every at in from..64 * w { not ends.at(0, at) }
@@ -60,9 +56,6 @@ pub inline fn write<words>(
     invariant is_written(packed, planned, dots, pattern, from)
 
     var left = ends.bits[w][0]
-    prove every at in 64 * w..64 * w + 64 { has_bit(left, at - 64 * w) == ends.at(0, at) } by {
-      unfold ends.at(0, at)
-    }
 
     while left != 0 {
       invariant 0 <= from <= min(64 * w + 64, row_size)
@@ -80,8 +73,6 @@ pub inline fn write<words>(
       end = 64 * w + left.trailing_zeros()
       proof {
         clear_first(left)
-        outer_bits(left)
-        prove from <= end and ends.at(0, end)
         prove every at in from..end { not ends.at(0, at) }
       }
 
@@ -99,8 +90,6 @@ pub inline fn write<words>(
   }
 
   prove ends.at(0, row_size - 1) and from == row_size
-  prove out[start..size] == packed
-  proof all_written(packed, planned, dots, pattern)
   size
 }
 
@@ -128,14 +117,6 @@ inline fn headers_from_start<words>(packets: Plan<words, 1>) -> [u8; 64 * words]
   for w in 0..words {
     invariant every at in 0..64 * w {
       headers[at] == (at + first_header(packets.layout(0), at)) % 256
-    }
-
-    prove every at in 64 * w..64 * w + 64 {
-      packets.literal.at(0, at) == has_bit(packets.literal.bits[w][0], at - 64 * w)
-        and packets.repeat.at(0, at) == has_bit(packets.repeat.bits[w][0], at - 64 * w)
-    } by {
-      unfold packets.literal.at(0, at)
-      unfold packets.repeat.at(0, at)
     }
 
     literals = with_kind(by_lane(k => u8(64 * w + k)), packets.literal.bits[w][0], :literal)

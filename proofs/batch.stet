@@ -39,10 +39,6 @@ proof fn compared_row(batch: Rows, number: Int, start: Int, same: [Bool], joins:
   require joins.size >= batch.size, compares(joins, batch.dots, start, 1)
   claim cut_pattern(same, joins, batch.size) == batch.pattern(number)
   claim if every at in 0..batch.size { same[at] } { batch.row(number) == batch.row(number - 1) }
-
-  row_at(batch, number, number + 1)
-  row_at(batch, number - 1, number + 1)
-  is_pattern(same, joins, batch.row(number), batch.row(number - 1))
 }
 
 spec fn Changed.is_best(self, r: Int, row_size: Int) -> Bool {

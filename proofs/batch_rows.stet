@@ -1,7 +1,7 @@
 // A batch's rows, by their numbers.
 
 import ./fewest { Pattern, pattern_of }
-import ./packing { add_rows, is_shortest, one_row, packs, row_before, unchanged_row }
+import ./packing { add_rows, packs, unchanged_row }
 
 // `dots` begins with the row above the first, whose number is -1.
 pub spec data Rows { dots: List<u8>, size: Int }
@@ -44,8 +44,6 @@ pub proof fn row_at(rows: Rows, number: Int, count: Int) {
     and 0 <= start
     and start + rows.size <= rows.dots.size
     and rows.row(number) == rows.dots[start..start + rows.size]
-
-  unfold rows.row(number)
 }
 
 pub proof fn add_row(rows: Rows, bytes: [u8], more: [u8], number: Int) {
@@ -53,15 +51,9 @@ pub proof fn add_row(rows: Rows, bytes: [u8], more: [u8], number: Int) {
   require packs(more, rows.row(number), rows.row(number - 1), rows.size)
   claim rows.are_packed(bytes + more, number + 1)
 
-  unfold rows.are_packed(bytes, number)
   (size, start) = (rows.size, number * rows.size)
   (above, dots) = (rows.dots[..size], rows.dots[size..])
-  row_at(rows, number, number + 1)
-  row_at(rows, number - 1, number + 1)
-  prove rows.row(number) == dots[start..start + size]
-  prove rows.row(number - 1) == row_before(dots, above, size, start)
   add_rows(bytes, more, dots, above, size, start, start + size)
-  unfold rows.are_packed(bytes + more, number + 1)
 }
 
 pub spec fn Rows.copies(self, count: Int) -> [u8] {
@@ -74,14 +66,9 @@ pub proof fn add_copies(rows: Rows, bytes: [u8], from: Int, to: Int) {
   claim rows.are_packed(bytes + rows.copies(to - from), to)
 
   if from < to {
-    unfold rows.are_unchanged(from, to)
-    row_at(rows, to - 2, to)
     add_copies(rows, bytes, from, to - 1)
     unchanged_row(rows.row(to - 1))
     earlier = bytes + rows.copies(to - 1 - from)
     add_row(rows, earlier, [u8(rows.size - 1)], to - 1)
-    prove earlier + [u8(rows.size - 1)] == bytes + rows.copies(to - from)
-  } else {
-    prove bytes + rows.copies(0) == bytes
   }
 }

@@ -100,16 +100,12 @@ proof fn beats_those_below(row: Pattern, at: Int, limit: Int, header: u8) {
     row.fewest_by(at, best) <= row.fewest_by(at, header)
   }
 
-  unfold row.best_header(at, limit)
   if limit > 0 { beats_those_below(row, at, limit - 1, header) }
 }
 
 pub proof fn no_header_beats(row: Pattern, at: Int, header: u8) {
   require row.fits(at, header)
   claim row.fewest(at) <= row.fewest_by(at, header)
-
-  beats_those_below(row, at, 256, header)
-  unfold row.fewest(at)
 }
 
 // Dropping a row's first bytes never makes it cost more.

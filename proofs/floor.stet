@@ -1,6 +1,5 @@
 // Shows that a search's costs are no more than the fewest bytes that the format allows.
 
-import ../meaning { covered }
 import ./fewest { Pattern }
 import ./search { Search, settled }
 
@@ -55,6 +54,5 @@ pub proof fn plain_floor(search: Search, at: Int) {
   require search.is_allowed(), search.closed < at, 0 <= at <= search.size()
   claim is_floor(search, search.pattern, at)
 
-  unfold search.costs(search.size())
   floor_from(search, search.pattern, at, search.size())
 }

@@ -1,6 +1,6 @@
 // A row's packets as flags, which is how the vector packer has them.
 
-import ./fewest { Pattern, pattern_of }
+import ./fewest { Pattern }
 import ./floor { plain_floor }
 import ./search { on_course, one_packet, Search, spends_least, stays_unchanged }
 
@@ -18,13 +18,6 @@ pub spec fn cut_pattern(same: [Bool], joins: [Bool], size: Int) -> Pattern {
     same: range_list(0, size).map(at => same.get(at) == true),
     joins: range_list(0, size).map(at => at + 1 < size and joins.get(at) == true),
   }
-}
-
-pub proof fn is_pattern(same: [Bool], joins: [Bool], row: [u8], above: [u8]) {
-  require above.size == row.size, row.size <= same.size, row.size <= joins.size
-  require every at in 0..row.size { same[at] == (row[at] == above[at]) }
-  require every at in 0..row.size - 1 { joins[at] == (row[at] == row[at + 1]) }
-  claim cut_pattern(same, joins, row.size) == pattern_of(row, above)
 }
 
 // A Plan of one row. Each list has a flag for every position of the row's words.
@@ -114,29 +107,9 @@ pub proof fn best_layout(layout: Layout, search: Search, row: Pattern) {
   require layout.follows(search), is_best_search(search, row)
   claim layout.is_best(row)
 
-  prove every at in 0..row.size() { layout.suits(row, at) } by {
-    on_course(search, at)
-    if at > 0 { on_course(search, at - 1) }
-    unfold search.repeat(at)
-  }
+  prove every at in 0..row.size() { layout.suits(row, at) } by { on_course(search, at) }
 
-  prove every at in 0..row.size() - 64 { not layout.is_long_at(at) } by {
-    prove not is_too_long(search, at)
-  }
-
-  spends_the_same(layout, search, row.size())
   spends_least(search)
-  unfold layout.is_best(row)
-}
-
-proof fn spends_the_same(layout: Layout, search: Search, end: Int) {
-  require layout.follows(search), 0 <= end <= search.size()
-  decreases end
-  claim layout.spent(end) == search.spent(end)
-
-  unfold layout.spent(end)
-  unfold search.spent(end)
-  if end > 0 { spends_the_same(layout, search, end - 1) }
 }
 
 // Where the packet that covers the first word's last byte starts, and where it ends.
@@ -195,14 +168,8 @@ pub proof fn long_packet_found(layout: Layout, row: Pattern) {
   claim search.open(layout.middle_end()) == (layout.open.get(layout.middle_end()) == true)
 
   (start, end) = (layout.middle_start(), layout.middle_end())
-  prove layout.starts[0]
-  prove end <= row.size()
-  prove every at in start + 1..end { not Search { pattern: row }.starts(at) } by {
-    prove not layout.starts[at]
-  }
 
   one_packet(Search { pattern: row }, start, end)
-  unfold Search { pattern: row }.open(row.size())
 }
 
 // A repeat covers all the rest of its run, and at least one byte that a copy couldn't.
@@ -214,7 +181,6 @@ pub proof fn ends_changed(search: Search, start: Int, end: Int) {
 
   one_packet(search, start, end)
   on_course(search, end - 1)
-  unfold search.repeat(start)
   if search.pattern.can_copy(start, end) { stays_unchanged(search, start, end - 1) }
 }
 
@@ -226,12 +192,7 @@ pub proof fn best_if_short(layout: Layout, row: Pattern) {
   search = Search { pattern: row }
   if not layout.has_long_packet() {
     prove every at in 0..row.size() - 64 { not is_too_long(search, at) } by {
-      if is_too_long(search, at) {
-        one_packet(search, at, at + 65)
-        prove every i in at + 1..at + 65 { not layout.starts[i] }
-        prove layout.literal[63] or layout.repeat[63]
-        prove layout.middle_start() <= at and at + 65 <= layout.middle_end()
-      }
+      if is_too_long(search, at) { one_packet(search, at, at + 65) }
     }
 
     plain_floor(search, 0)

@@ -4,9 +4,9 @@
 // than a new one at the closed position.
 
 import ./fewest { Pattern }
-import ./floor { floor_from, floor_to_left, is_floor, plain_floor }
+import ./floor { floor_from, is_floor, plain_floor }
 import ./layout { is_best_search, is_long_packet, is_too_long }
-import ./search { next_choice, on_course, one_packet, same_to_right, Search, settled }
+import ./search { next_choice, on_course, one_packet, same_to_right, Search }
 
 pub spec data LongLiteral { row: Pattern, start: Int, end: Int }
 
@@ -25,7 +25,6 @@ pub proof fn mended_is_best(long: LongLiteral) {
   require long.is_valid()
   claim long.mended().closed > 0 and is_best_search(long.mended(), long.row)
 
-  may_close(long)
   costs_least(long)
   prove every at in 0..long.row.size() - 64 { not is_too_long(long.mended(), at) } by {
     is_short(long, at)
@@ -35,9 +34,6 @@ pub proof fn mended_is_best(long: LongLiteral) {
 proof fn is_literal(long: LongLiteral, at: Int) {
   require long.is_valid(), long.start <= at < long.end
   claim long.plain().literal(at) and long.plain().is_suitable(at)
-
-  one_packet(long.plain(), long.start, long.end)
-  on_course(long.plain(), at)
 }
 
 proof fn may_close(long: LongLiteral) {
@@ -45,14 +41,10 @@ proof fn may_close(long: LongLiteral) {
   claim long.start < long.mended().closed and long.mended().is_allowed()
 
   prove not long.row.is_same(long.start) by {
-    unfold long.plain().literal(long.start)
-    unfold long.plain().literal(-1)
-    on_course(long.plain(), long.start)
     if long.start > 0 { on_course(long.plain(), long.start - 1) }
   }
 
   is_literal(long, long.mended().closed - 1)
-  is_literal(long, long.mended().closed)
 }
 
 proof fn one_for_each_byte(long: LongLiteral, from: Int, to: Int) {
@@ -63,8 +55,6 @@ proof fn one_for_each_byte(long: LongLiteral, from: Int, to: Int) {
   if from < to {
     one_for_each_byte(long, from + 1, to)
     is_literal(long, from - 1)
-    is_literal(long, from)
-    is_literal(long, from + 1)
     next_choice(long.plain(), from)
     next_choice(long.plain(), from + 1)
   }
@@ -77,16 +67,13 @@ proof fn costs_least(long: LongLiteral) {
   (search, at) = (long.mended(), long.mended().closed)
   may_close(long)
   plain_floor(search, at + 1)
-  floor_to_left(search, long.row, at)
   same_to_right(search, long.plain(), at)
-  settled(search, at)
   prove every end in at..at + 64 { search.cost(at) <= end - at + long.row.fewest(end) } by {
     one_for_each_byte(long, at, end)
     plain_floor(long.plain(), end)
   }
 
   prove is_floor(search, long.row, at)
-  floor_to_left(search, long.row, at - 1)
   floor_from(search, long.row, 0, at - 1)
 }
 
@@ -95,7 +82,6 @@ proof fn same_end(long: LongLiteral) {
   require long.is_valid(), long.end < long.row.size()
   claim long.mended().starts(long.end) or not long.mended().literal(long.end)
 
-  may_close(long)
   is_literal(long, long.end - 1)
   next_choice(long.plain(), long.end)
   same_to_right(long.mended(), long.plain(), long.end)
@@ -114,14 +100,8 @@ proof fn is_short(long: LongLiteral, at: Int) {
     if search.repeat(at) {
       // A literal has no run of three bytes.
       is_literal(long, if at == 63 { 64 } else { 63 })
-    } else if at < search.closed {
-      prove search.literal(search.closed) and not search.starts(search.closed)
-    } else if at < long.end - 64 {
-      unfold search.literal(at)
-      unfold search.open(at)
-    } else {
+    } else if at >= long.end - 64 {
       same_end(long)
-      prove search.literal(long.end) and not search.starts(long.end)
     }
   }
 }

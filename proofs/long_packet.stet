@@ -13,15 +13,7 @@ proof fn middle_of<words, rows>(packets: Plan<words, rows>, r: Int) {
 
   (low, high) = (packets.starts.bits[0][r], packets.starts.bits[words - 1][r])
   outer_bits(low)
-  outer_bits(high)
-  prove every k in 0..64 { packets.starts.flags(r)[k] == has_bit(low, k) } by {
-    unfold packets.starts.at(r, k)
-  }
+  prove every k in 0..64 { packets.starts.flags(r)[k] == has_bit(low, k) }
 
-  prove every k in 64..128 { packets.starts.flags(r)[k] == has_bit(high, k - 64) } by {
-    unfold packets.starts.at(r, k)
-  }
-
-  prove low == 0 or packets.starts.flags(r)[63 - low.leading_zeros()]
-  prove high == 0 or packets.starts.flags(r)[64 + high.trailing_zeros()]
+  prove every k in 64..128 { packets.starts.flags(r)[k] == has_bit(high, k - 64) }
 }

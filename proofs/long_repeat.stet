@@ -5,7 +5,7 @@
 
 import ../meaning { covered }
 import ./fewest { copy_or_two, less_costs_no_more, Pattern }
-import ./floor { floor_from, is_floor, plain_floor }
+import ./floor { floor_from, plain_floor }
 import ./layout { ends_changed, is_best_search, is_long_packet, is_too_long }
 import ./search {
   by_copy, by_repeat, could_follow, next_choice, on_course, one_packet, same_to_left, same_to_right,
@@ -80,7 +80,6 @@ proof fn costs_in_run(long: LongRepeat, at: Int) {
 
   ends_changed(long.plain(), long.start, long.end)
   settled(long.plain(), long.end)
-  unfold long.plain().costs(at)
   if at + 1 < long.end { costs_in_run(long, at + 1) }
 }
 
@@ -100,15 +99,11 @@ proof fn two_ways(long: LongRepeat) {
 
   // A lone D at the run's end would have been a literal, if that had cost less.
   prove long.cost_from(long.first) == 2 by {
-    ends_changed(long.plain(), long.start, long.end)
     one_packet(long.plain(), long.start, long.end)
-    unfold long.plain().literal(long.first)
     if long.first > long.start { stays_unchanged(long.plain(), long.start, long.first - 1) }
   }
 
   rest_is_least(long, long.first)
-  rest_is_least(long, min(long.first + 64, long.end))
-  rest_is_least(long, long.start + 64)
   copy_or_two(long.row, long.first, long.first)
   copy_or_two(long.row, long.start, long.first)
 }
@@ -129,7 +124,6 @@ proof fn costs_least(long: LongRepeat, a: Int, b: Int) {
   (search, row, start) = (broken(long.row, a, b), long.row, long.start)
   two_ways(long)
   if start > 0 {
-    settled(search, start)
     prove every end in start..start + 64 { long.rest(start + 64) <= row.fewest(end) } by {
       rest_is_least(long, end)
     }
@@ -138,7 +132,6 @@ proof fn costs_least(long: LongRepeat, a: Int, b: Int) {
       less_costs_no_more(row, end, long.first)
     }
 
-    prove is_floor(search, row, start)
     floor_from(search, row, 0, start)
   }
 }
@@ -169,7 +162,6 @@ proof fn too_long_packet(search: Search, at: Int) {
   }
 
   one_packet(search, at, at + 65)
-  prove every i in at..at + 65 { search.is_suitable(i) } by { on_course(search, i) }
 
   // No literal goes on into a long run that ends the row.
   if not search.repeat(at) and search.pattern.can_repeat(64, 128) {
@@ -189,7 +181,6 @@ pub proof fn later_is_best(long: LongRepeat) {
   prove long.is_matched_by(search) by {
     one_repeat(long, start + 1, start + 65, start + 1, start + 65)
     rest_is_least(long, start + 1)
-    unfold search.costs(start) 2
   }
 
   costs_least(long, start + 1, start + 65)
@@ -198,7 +189,6 @@ pub proof fn later_is_best(long: LongRepeat) {
     if is_too_long(search, at) {
       too_long_packet(search, at)
       prove not search.joined(start + 1) and not search.joined(start + 65)
-      prove search.literal(63) and search.is_suitable(63)
       prove search.literal(64) and search.is_suitable(64)
     }
   }
@@ -213,7 +203,6 @@ pub proof fn after_copy_is_best(long: LongRepeat) {
     ends_changed(long.plain(), long.start, long.end)
     one_repeat(long, long.first, end, long.first, end)
     by_copy(search, long.start, long.first)
-    settled(search, long.start)
     two_ways(long)
     less_costs_no_more(long.row, long.start + 1, long.first)
   }
@@ -233,15 +222,11 @@ proof fn after_copy_is_short(long: LongRepeat, at: Int) {
   if is_too_long(search, at) {
     too_long_packet(search, at)
     if search.repeat(at) {
-      prove not search.joined(long.start) and not search.joined(first)
       prove not search.joined(min(first + 64, long.end))
-      prove long.start <= at and at + 65 <= first
       not_repeated(search, long.start, at, first)
     } else {
       prove search.literal(63) and search.is_suitable(63)
       prove search.literal(64) and search.is_suitable(64)
-      unfold search.literal(63)
-      on_course(search, 62)
       prove long.start == 63 and first == 64
     }
   }
@@ -256,7 +241,6 @@ proof fn not_repeated(search: Search, start: Int, at: Int, end: Int) {
 
   stays_unchanged(search, start, at)
   on_course(search, at)
-  unfold search.repeat(at + 1)
   if at + 1 < end { not_repeated(search, start, at + 1, end) }
 }
 
@@ -290,9 +274,6 @@ proof fn literal_gains_nothing(long: LongRepeat) {
 
   (search, row, start) = (long.at_start(), long.row, long.start)
   one_repeat(long, start + 64, long.end, start, start + 64)
-  prove search.costs(start).in_literal <= min(search.cost(start), 1 + search.cost(start + 1)) by {
-    unfold search.costs(start) 2
-  }
 
   header = row.first_header(start + 1)
   next = start + 1 + covered(header)
@@ -324,10 +305,7 @@ proof fn no_worse_than_later(long: LongRepeat) {
       <= later.after(start - 1, later.costs(start)) by {
     one_repeat(long, start + 64, long.end, start, start + 64)
     costs_in_later(long, start + 1)
-    settled(search, start)
     next_choice(later, start)
-    unfold later.costs(start)
-    unfold later.costs(start + 1)
   }
 }
 
@@ -342,13 +320,11 @@ proof fn costs_in_later(long: LongRepeat, at: Int) {
   claim costs.fresh >= rest + min(left + 1, 2) and costs.in_literal >= rest + min(left, 2)
   claim costs.in_copy > rest and costs.in_repeat >= rest
 
-  unfold long.later().costs(at)
   if at < long.start + 64 {
     costs_in_later(long, at + 1)
   } else {
     rest_is_least(long, at + 1)
     same_to_right(long.later(), long.plain(), at + 1)
-    settled(long.later(), at + 1)
   }
 }
 
@@ -363,19 +339,13 @@ proof fn at_start_is_short(long: LongRepeat, at: Int) {
     if search.repeat(at) {
       // The repeat still starts where it did.
       prove not search.joined(start + 64)
-      prove at < start and search.joined(start) and search.joined(start + 1)
-      unfold search.open(start)
-      unfold long.plain().open(start)
       same_to_left(search, long.plain(), start - 1, start)
-      prove search.repeat(start - 1)
     } else {
       prove search.literal(63) and search.is_suitable(63)
       prove search.literal(64) and search.is_suitable(64)
       prove start == 0
       on_course(search, 62)
       prove not search.literal(62) and at == 63
-      prove search.literal(65) and search.is_suitable(65)
-      unfold search.literal(63)
       if long.first < 63 { stays_changed(search, long.first, 62) }
     }
   }

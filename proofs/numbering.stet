@@ -56,18 +56,12 @@ pub proof fn later_packet(stream: [u8], a: Int, b: Int) {
   spec columns = column_of(stream, b) - column_of(stream, a)
   claim b - a <= bytes <= columns + b - a and b - a <= columns
 
-  if a < b {
-    later_packet(stream, a, b - 1)
-    next_packet(stream, b - 1)
-  }
+  if a < b { later_packet(stream, a, b - 1) }
 }
 
 pub proof fn starts_before(stream: [u8], n: Int, end: Int) {
   require n >= 0
   claim (offset_of(stream, n) < end) == (n < count_before(stream, end))
-
-  count = count_before(stream, end)
-  if n < count { later_packet(stream, n, count - 1) } else { later_packet(stream, count, n) }
 }
 
 // Whether packets `first` to `last` are all in the stream, and together cover `size` bytes.
@@ -83,8 +77,6 @@ pub proof fn row_is_valid(stream: [u8], first: Int, last: Int, above: [u8]) {
   claim row_end(stream, offset_of(stream, first), above.size, true) == offset_of(stream, last + 1)
   claim row_dots(stream, offset_of(stream, first), above).size == above.size
 
-  next_packet(stream, first)
-  later_packet(stream, first + 1, last + 1)
   if first < last {
     row_is_valid(stream, first + 1, last, above[covered(header_of(stream, first))..])
   }
@@ -107,11 +99,9 @@ pub proof fn dot_in_row(stream: [u8], first: Int, last: Int, above: [u8], n: Int
   claim row_dots(stream, offset_of(stream, first), above).get(column)
     == dot_of(stream, n, column_of(stream, first) + column - column_of(stream, n), above[column])
 
-  next_packet(stream, first)
   later_packet(stream, first + 1, last + 1)
   count = covered(header_of(stream, first))
   if first < n {
-    later_packet(stream, first + 1, n)
     dot_in_row(stream, first + 1, last, above[count..], n, column - count)
   }
 }

@@ -35,9 +35,7 @@ spec fn low_bits(k: Int, count: Int) -> Int {
 proof fn one_more_bit(k: Int, level: Int) {
   require 0 <= k < 64, 0 <= level < 6
   claim low_bits(k, level + 1)
-      == low_bits(k, level) + if (k >> level) & 1 == 1 { 1 << level } else { 0 } by {
-    cases level
-  }
+    == low_bits(k, level) + if (k >> level) & 1 == 1 { 1 << level } else { 0 }
 }
 
 proof fn count_low_bits(mask: u64, count: Int) {
@@ -59,8 +57,5 @@ proof fn columns_add_up(stream: [u8], first: Int, counts: Block, count: Int) {
   decreases count
   claim column_of(stream, first + count) == column_of(stream, first) + total(counts, count)
 
-  if count > 0 {
-    columns_add_up(stream, first, counts, count - 1)
-    next_packet(stream, first + count - 1)
-  }
+  if count > 0 { columns_add_up(stream, first, counts, count - 1) }
 }

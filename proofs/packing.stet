@@ -37,13 +37,9 @@ pub proof fn add_packet(
   decreases bytes.size
   claim spells(bytes + packet, row, pattern, from, to + covered(packet[0]))
 
-  unfold spells(bytes + packet, row, pattern, from, to + covered(packet[0]))
   if bytes.first() is some(header) {
-    unfold spells(bytes, row, pattern, from, to)
     size = length(header)
     add_packet(bytes[size..], packet, row, pattern, from + covered(header), to)
-    prove (bytes + packet)[size..] == bytes[size..] + packet
-    prove (bytes + packet)[..size] == bytes[..size]
   }
 }
 
@@ -68,29 +64,16 @@ pub spec fn packs(bytes: [u8], dots: [u8], above: [u8], row_size: Int) -> Bool {
     and packs(bytes[size..], dots[row_size..], row, row_size)
 }
 
-pub proof fn one_row(bytes: [u8], row: [u8], above: [u8]) {
-  require row.size > 0, is_shortest(bytes, row, pattern_of(row, above))
-  claim packs(bytes, row, above, row.size)
-
-  unfold packs(bytes, row, above, row.size)
-}
-
 pub proof fn same_pattern(bytes: [u8], row: [u8], above: [u8], other: [u8]) {
   require packs(bytes, row, above, row.size), pattern_of(row, above) == pattern_of(row, other)
   claim packs(bytes, row, other, row.size)
-
-  unfold packs(bytes, row, above, row.size)
-  unfold packs(bytes, row, other, row.size)
 }
 
 pub proof fn unchanged_row(row: [u8]) {
   require 1 <= row.size <= 128
   claim packs([u8(row.size - 1)], row, row, row.size)
 
-  header = u8(row.size - 1)
   longest_copy_is_best(pattern_of(row, row), 0)
-  add_packet([], [header], row, pattern_of(row, row), 0, 0)
-  one_row([header], row, row)
 }
 
 // The row that ends at `end`, where `above` comes before all the dots.
@@ -114,20 +97,10 @@ pub proof fn add_rows(
   claim packs(bytes + more, dots[..end], above, row_size)
 
   if start > 0 {
-    unfold packs(bytes, dots[..start], above, row_size)
     (row, rest) = (dots[..row_size], dots[row_size..])
-    prove dots[..start][..row_size] == row and dots[..end][..row_size] == row
-    prove dots[..start][row_size..] == rest[..start - row_size]
-    prove dots[..end][row_size..] == rest[..end - row_size]
-    prove rest[start - row_size..end - row_size] == dots[start..end]
-    prove row_before(rest, row, row_size, start - row_size)
-      == row_before(dots, above, row_size, start)
 
     size = pattern_of(row, above).fewest(0)
     add_rows(bytes[size..], more, rest, row, row_size, start - row_size, end - row_size)
-    prove (bytes + more)[size..] == bytes[size..] + more
-    prove (bytes + more)[..size] == bytes[..size]
-    unfold packs(bytes + more, dots[..end], above, row_size)
   }
 }
 
@@ -148,8 +121,5 @@ pub proof fn add_later_rows(bytes: [u8], more: [u8], dots: [u8], size: Int, star
   claim packs_later(bytes + more, dots, size, size, end)
 
   (above, rest) = (dots[0..size], dots[size..])
-  prove rest[..start - size] == dots[size..start] and rest[..end - size] == dots[size..end]
-  prove rest[start - size..end - size] == dots[start..end]
-  prove row_before(rest, above, size, start - size) == dots[start - size..start]
   add_rows(bytes, more, rest, above, size, start - size, end - size)
 }

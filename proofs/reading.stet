@@ -57,7 +57,6 @@ pub proof fn rest_of_stream(stream: [u8], start: Int, at: Int, above: [u8]) {
     == first_fault(stream, start + at, above.size, true)
 
   rest_of_row(stream, start, at, above)
-  size_of_row(stream, start + at, above, true)
   if above.size > 0 and row_end(stream[start..], at, above.size, true) is some(end) {
     rest_of_stream(stream, start, end, row_dots(stream, start + at, above))
   }

@@ -18,7 +18,6 @@ pub proof fn packed_is_best(bytes: [u8], dots: [u8], above: [u8], row_size: Int)
         meaning.is_shortest(bytes, dots, held, false) and prints(bytes, dots, held, true)
       }
     } by {
-      is_best_under(bytes, dots, above, held)
       reads_rows(bytes, 0, dots, above, held, true)
     }
   }
@@ -53,14 +52,10 @@ proof fn reads_rows(
   claim all_dots(stream, offset, held, has_above) == dots
 
   if dots.size > 0 {
-    unfold packs(stream[offset..], dots, above, held.size)
     (row, rest) = (dots[..held.size], dots[held.size..])
     size = pattern_of(row, above).fewest(0)
-    prove stream[offset..][..size] == stream[offset..offset + size]
-    prove stream[offset..][size..] == stream[offset + size..]
     reads_row(stream, offset, offset + size, row, above, held, has_above, 0)
     reads_rows(stream, offset + size, rest, row, row, true)
-    prove dots == row + rest
   }
 }
 
@@ -82,24 +77,10 @@ proof fn reads_row(
   claim row_dots(stream, offset, held[from..]) == row[from..]
 
   if offset < end {
-    unfold spells(stream[offset..end], row, pattern_of(row, above), from, row.size)
     header = stream[offset]
     (next, to) = (offset + length(header), from + covered(header))
-    prove stream[offset..end][length(header)..] == stream[next..end]
-    prove stream[offset + 1..next] == row[from..from + length(header) - 1]
     reads_row(stream, next, end, row, above, held, has_above, to)
-    prove held[from..][covered(header)..] == held[to..] and row[from..] == row[from..to] + row[to..]
-    if header < 128 {
-      prove pattern_of(row, above).is_same(from) and has_above
-      prove every at in from..to { held[at] == row[at] } by {
-        prove pattern_of(row, above).is_same(at)
-      }
-
-      prove held[from..][..covered(header)] == row[from..to]
-    } else if header >= 192 {
-      one_byte(row, above, from, to)
-      prove List.filled(covered(header), stream[offset + 1]) == row[from..to]
-    }
+    if header >= 192 { one_byte(row, above, from, to) }
   }
 }
 
@@ -108,10 +89,7 @@ proof fn one_byte(row: [u8], above: [u8], from: Int, to: Int) {
   decreases to - from
   claim every at in from..to { row[at] == row[from] }
 
-  if from + 1 < to {
-    one_byte(row, above, from, to - 1)
-    prove pattern_of(row, above).is_joined(to - 1)
-  }
+  if from + 1 < to { one_byte(row, above, from, to - 1) }
 }
 
 proof fn no_shorter_rows(
@@ -131,9 +109,6 @@ proof fn no_shorter_rows(
   if row_end(other, offset, held.size, above.size > 0) is some(end) {
     size_of_row(other, offset, held, above.size > 0)
     row = row_dots(other, offset, held)
-    prove dots == row + all_dots(other, end, row, true)
-    prove dots[..row.size] == row and dots[row.size..] == all_dots(other, end, row, true)
-    unfold packs(bytes, dots, above, held.size)
     no_shorter_row(other, offset, end, row, above, held, 0)
     no_shorter_rows(
       other,
@@ -164,19 +139,7 @@ proof fn no_shorter_row(
   if from < row.size {
     header = other[offset]
     (next, to) = (offset + length(header), from + covered(header))
-    prove to <= row.size and next <= other.size
-    prove held[from..][covered(header)..] == held[to..]
-    prove row[from..][covered(header)..] == row[to..]
     no_shorter_row(other, next, end, row, above, held, to)
-    if header < 128 {
-      prove every at in from..to { row[at] == held[at] } by {
-        prove row[from..][at - from] == held[at]
-      }
-    } else if header >= 192 {
-      prove every at in from..to { row[at] == other[offset + 1] } by {
-        prove row[from..][at - from] == other[offset + 1]
-      }
-    }
 
     no_header_beats(pattern_of(row, above), from, header)
   }

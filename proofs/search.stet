@@ -166,13 +166,7 @@ pub proof fn settled(search: Search, at: Int) {
   decreases search.size() - at
   claim search.is_settled(at)
 
-  unfold search.costs(at)
-  unfold search.open(at)
-  if at < search.size() {
-    settled(search, at + 1)
-    unfold search.changed(at)
-    unfold search.changed(at - 1)
-  }
+  if at < search.size() { settled(search, at + 1) }
 }
 
 // What has to be true of a byte, for it to be in the kind of packet that it is.
@@ -207,9 +201,7 @@ pub proof fn on_course(search: Search, at: Int) {
   claim search.is_suitable(at)
   claim search.spent(at + 1) + search.after(at, search.costs(at + 1)) == search.cost(0)
 
-  unfold search.spent(at + 1)
   if at == 0 {
-    unfold search.spent(0)
     first_choice(search)
   } else {
     on_course(search, at - 1)
@@ -224,11 +216,6 @@ proof fn first_choice(search: Search) {
     == search.cost(0)
 
   settled(search, 1)
-  unfold search.costs(0)
-  unfold search.changed(0) 2
-  unfold search.literal(0) 2
-  unfold search.repeat(0) 2
-  unfold search.open(0)
 }
 
 pub proof fn next_choice(search: Search, at: Int) {
@@ -242,15 +229,7 @@ pub proof fn next_choice(search: Search, at: Int) {
   claim if search.starts(at) { search.after(at - 1, here) == here.fresh }
   claim if search.literal(at) and not search.starts(at) { here.in_literal == here.fresh - 1 }
 
-  settled(search, at)
   settled(search, at + 1)
-  unfold search.costs(at)
-  unfold search.changed(at - 1)
-  unfold search.changed(at)
-  unfold search.open(at - 1)
-  unfold search.open(at)
-  unfold search.literal(at)
-  unfold search.repeat(at)
 }
 
 pub proof fn spends_least(search: Search) {
@@ -258,7 +237,6 @@ pub proof fn spends_least(search: Search) {
   claim search.spent(search.size()) == search.cost(0)
 
   on_course(search, search.size() - 1)
-  unfold search.costs(search.size())
 }
 
 // Where no packet starts, the one before goes on.
@@ -275,9 +253,6 @@ pub proof fn one_packet(search: Search, start: Int, end: Int) {
   if start + 1 < end {
     one_packet(search, start, end - 1)
     on_course(search, end - 2)
-    on_course(search, end - 1)
-    prove not search.starts(end - 1)
-    unfold search.repeat(end - 1)
   }
 }
 
@@ -286,7 +261,6 @@ pub proof fn stays_unchanged(search: Search, start: Int, at: Int) {
   decreases at - start
   claim not search.changed(at)
 
-  unfold search.changed(at)
   if start < at { stays_unchanged(search, start, at - 1) }
 }
 
@@ -295,7 +269,6 @@ pub proof fn stays_changed(search: Search, start: Int, at: Int) {
   decreases at - start
   claim search.changed(at)
 
-  unfold search.changed(at)
   if start < at { stays_changed(search, start, at - 1) }
 }
 
@@ -309,8 +282,6 @@ pub proof fn same_to_right(a: Search, b: Search, at: Int) {
     a.costs(at) == b.costs(at)
   }
 
-  unfold a.costs(at)
-  unfold b.costs(at)
   if at < a.size() { same_to_right(a, b, at + 1) }
 }
 
@@ -328,26 +299,12 @@ pub proof fn same_to_left(a: Search, b: Search, at: Int, end: Int) {
   decreases at + 1
   claim a.literal(at) == b.literal(at) and a.repeat(at) == b.repeat(at)
 
-  unfold a.literal(at)
   unfold b.literal(at)
   unfold a.repeat(at)
-  unfold b.repeat(at)
   if at >= 0 {
     same_to_left(a, b, at - 1, end)
-    same_changes(a, b, at - 1)
     same_open(a, b, at, end)
-    same_open(a, b, at + 1, end)
   }
-}
-
-proof fn same_changes(a: Search, b: Search, at: Int) {
-  require is_alike(a, b, at + 1), -1 <= at
-  decreases at + 1
-  claim a.changed(at) == b.changed(at)
-
-  unfold a.changed(at)
-  unfold b.changed(at)
-  if at >= 0 { same_changes(a, b, at - 1) }
 }
 
 proof fn same_open(a: Search, b: Search, at: Int, end: Int) {
@@ -355,13 +312,7 @@ proof fn same_open(a: Search, b: Search, at: Int, end: Int) {
   decreases end - at
   claim a.open(at) == b.open(at)
 
-  if at < end {
-    same_open(a, b, at + 1, end)
-    same_changes(a, b, at - 1)
-    same_changes(a, b, at)
-    unfold a.open(at)
-    unfold b.open(at)
-  }
+  if at < end { same_open(a, b, at + 1, end) }
 }
 
 // A search does at least as well as it would by making another's choices up to `at`.
@@ -370,14 +321,9 @@ pub proof fn could_follow(search: Search, other: Search, at: Int) {
   decreases at
   claim search.cost(0) <= other.spent(at + 1) + other.after(at, search.costs(at + 1))
 
-  on_course(other, at)
-  unfold other.spent(at + 1)
-  unfold other.spent(0)
-  unfold search.costs(at)
   if at > 0 {
     could_follow(search, other, at - 1)
     on_course(other, at - 1)
-    settled(search, at)
   }
 }
 
@@ -386,12 +332,7 @@ pub proof fn by_copy(search: Search, from: Int, to: Int) {
   decreases to - from
   claim search.costs(from).in_copy <= search.cost(to) and search.cost(from) <= 1 + search.cost(to)
 
-  if from == to {
-    settled(search, to)
-  } else {
-    by_copy(search, from + 1, to)
-    unfold search.costs(from)
-  }
+  if from == to { settled(search, to) } else { by_copy(search, from + 1, to) }
 }
 
 pub proof fn by_repeat(search: Search, from: Int, to: Int) {
@@ -400,6 +341,5 @@ pub proof fn by_repeat(search: Search, from: Int, to: Int) {
   claim search.cost(from) <= 2 + search.cost(to)
   claim if search.joined(from) { search.costs(from).in_repeat <= search.cost(to) }
 
-  unfold search.costs(from)
   if from + 1 == to { settled(search, to) } else { by_repeat(search, from + 1, to) }
 }

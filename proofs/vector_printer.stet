@@ -18,7 +18,6 @@ proof fn no_wrap(stream: [u8], packets: PacketList, place: Place, size: Int, cou
   claim packets.ends[place.packet + count] -% place.column == place.end_of(stream, count)
 
   if count > 0 { no_wrap(stream, packets, place, size, count - 1) }
-  next_packet(stream, place.packet + count)
 }
 
 proof fn up_to_first_bit(mask: u64) {

@@ -35,22 +35,7 @@ proof fn one_kind(layout: Layout, row: Pattern, from: Int, last: Int) {
     spent == 1 and row.can_copy(from, last + 1)
   }
 
-  prove layout.suits(row, last) by { unfold layout.is_best(row) }
-  unfold layout.spent(last + 1)
   if from < last { one_kind(layout, row, from, last - 1) }
-}
-
-proof fn within_fewest(layout: Layout, row: Pattern, end: Int) {
-  require layout.is_best(row), 0 <= end <= row.size()
-  decreases row.size() - end
-  claim layout.spent(end) <= row.fewest(0)
-
-  if end == row.size() {
-    unfold layout.is_best(row)
-  } else {
-    within_fewest(layout, row, end + 1)
-    unfold layout.spent(end + 1)
-  }
 }
 
 proof fn header_fits(layout: Layout, row: Pattern, from: Int, last: Int, header: u8) {
@@ -60,12 +45,7 @@ proof fn header_fits(layout: Layout, row: Pattern, from: Int, last: Int, header:
   claim row.fits(from, header) and covered(header) == last + 1 - from
   claim layout.spent(last + 1) == layout.spent(from) + meaning.length(header)
 
-  prove every at in from + 1..last + 1 { not layout.starts[at] } by {
-    prove not is_end(layout, row.size(), at - 1)
-  }
-
   one_kind(layout, row, from, last)
-  prove last < from + 64 or not layout.is_long_at(from) by { unfold layout.is_best(row) }
 }
 
 proof fn next_packet(
@@ -96,18 +76,7 @@ proof fn next_packet(
 
   unfold is_written(bytes, layout, row, pattern, from)
   header_fits(layout, pattern, from, last, header)
-  within_fewest(layout, pattern, last + 1)
   no_header_beats(pattern, from, header)
   packet = [header] + row[from..from + meaning.length(header) - 1]
   add_packet(bytes, packet, row, pattern, 0, from)
-  unfold is_written(bytes + packet, layout, row, pattern, last + 1)
-}
-
-proof fn all_written(bytes: [u8], layout: Layout, row: [u8], pattern: Pattern) {
-  require layout.is_best(pattern), pattern.size() == row.size
-  require is_written(bytes, layout, row, pattern, row.size)
-  claim is_shortest(bytes, row, pattern)
-
-  unfold is_written(bytes, layout, row, pattern, row.size)
-  within_fewest(layout, pattern, row.size)
 }
