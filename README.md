@@ -70,17 +70,39 @@ Rows of up to 1,024 dots are searched and decoded by vector code, with at most a
 Wider rows are searched a position at a time, at up to 15 ns a byte, so the time is in proportion to the bytes however wide they are. test/full_size.stet times those, and noise and other hard cases.
 
 ## What's proved
-These hold for every input.
-- `print` always ends, and no stream can make it panic, unless memory runs out or one printer has been sent more than 2^56 bytes.
-- It only adds a whole number of rows to the paper, even when it refuses a stream.
-- The time on the line is that of every byte received, rounded up to a microsecond, for any total up to a thousand years.
-- `pack` fails exactly when the dots don't divide into whole rows.
+These hold for every input and every width of row, in the vector code as well as the plain code.
 
-The printer has two decoders. The plain one takes short streams, wide rows, and whatever the vector one leaves, and it's the only one that refuses. It's proved to accept exactly the rows that follow the format and to give exactly their dots, against a separate statement of the format in meaning.stet. The vector decoder's answers are only tested, and so are those of `print` and `unpack` as a whole.
+**Packing**
+- **The printer ends up with the dots that were packed.** `unpack` undoes `pack`. If a printer is given each call's bytes from one Packer in turn, it accepts them and prints just those dots, however the rows are divided among the calls. A new Packer's stream prints the same whatever the printer did before (proved.stet).
+- **No row has a shorter encoding.** No shorter stream makes a printer that has the same row above print the same dots. That's so for each call of `pack` or `Packer.pack`, whether it's given one row or many.
+- Both fail exactly when the dots don't divide into whole rows, and then neither the Packer nor the stream has changed.
+
+**Printing**
+- **`print` and `unpack` accept exactly the streams that follow the format, and give exactly their dots.** `print` keeps the whole rows before the first bad one, and prints nothing else.
+- A refusal has the reason and the offset of the stream's first fault.
+- `print` adds at most 128 bytes to the paper for each byte that it gets. The row that it remembers is the last that it printed, or none after a refusal.
+- The time on the line is that of every byte received, rounded up to a microsecond, for any total up to a thousand years.
+
+`pack`, `Packer.pack`, `unpack` and `print` always end. They never panic, unless memory runs out or one printer has been sent more than 2^56 bytes. The build still checks some indexes and sums at run time, but those checks can't fail.
+
+### Where the proofs stop
+The claims are stated against meaning.stet, a separate statement of the format that shares no code with the packer or the printer. That it says what this page says is for a reader to check, with the help of the tests that are worked by hand. The proofs take the compiler and std on trust, including the vector instructions that the loops become. Nothing is proved of the demo or the benchmark.
+
+You needn't read proofs/ to rely on the claims. If you change the packer, this is where its argument is:
+
+| In proofs/ | What it shows |
+|-|-|
+| fewest.stet | The fewest bytes that a row can take, by trying every header at every position. |
+| search.stet, floor.stet | The table in plan.stet finds the cheapest packets, if they may be of any length. |
+| long_literal.stet, long_repeat.stet | Where one is too long, the breaks in long_packet.stet give the cheapest that fit. |
+| layout.stet, packing.stet, batch_rows.stet | What it takes for a plan, a row's bytes and a batch's bytes to be right. |
+| round_trip.stet | Such bytes print the dots, and no fewer do. |
 
 ## What's only tested
-- **The printer accepts exactly the streams that follow the format, and prints exactly their dots,** up to the first bad row, and at most 128 bytes for each byte that it gets. It's compared with meaning.stet, and with a plain printer on valid, cut and damaged streams. That includes the reason and the offset in a refusal.
-- **The printer ends up with the dots that were packed.** This is tried on generated pictures, on receipts, and at full size.
-- **No row has a shorter encoding.** Every row of up to seven bytes of two values, under every such row, is compared with every possible series of packets. At four bytes, the real printer is also given every shorter stream that could fit. Wide rows and receipts are compared, byte for byte, with a plain packer that tries every length of packet.
+- **Which of several equally short encodings is sent,** and so that packing a row at a time gives the very same bytes as packing all at once. Every pattern of up to seven bytes, drawn rows of up to 140, and receipts are compared byte for byte with a plain packer. So is one Packer that's given a mix of single rows and batches.
+- **Two streams that are joined into one print both pictures.** Sending them one after the other is proved.
+- **The real vector instructions.** test/real_vectors.stet compares them with a plain packer and a plain printer. Each printer gets several long streams in turn, which no packer would write, and some are cut or damaged. test/without_avx512.sh does the same without AVX-512. The AVX-512 versions are only tried on a processor that has it.
+- **The speed.** test/full_size.stet fails if a hundred thousand rows take more than five seconds to pack.
+- The wording of the failures' messages.
 
-The packer isn't proved free of panics, and some of its indexes and sums are checked at run time.
+Tests that don't rest on meaning.stet also check the two main rules. For instance, every row of up to seven bytes of two values, under every such row, is compared with every possible series of packets.

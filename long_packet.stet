@@ -2,7 +2,8 @@
 //
 // A row here has at most 128 bytes, so only one packet can be too long, and it crosses from the
 // first word into the second. This works out where the limit forces a break, and plans the row
-// again with that break in it.
+// again with that break in it. proofs/long_literal.stet and proofs/long_repeat.stet show that no
+// other break would be cheaper.
 
 part proofs/long_packet
 

@@ -18,6 +18,7 @@
 //
 // Any other run is cheapest as a repeat, and is closed. So a run opens, closes or passes on what it
 // gets, just as a digit of a sum does with a carry, and a few operations on words settle them all.
+// proofs/search.stet proves the table.
 
 part proofs/plan
 
