@@ -43,6 +43,8 @@ fn pack_row(row: [u8], above: [u8], edit stream: List<u8>) {
 }
 
 pub fn pack(dots: [u8], row_size: Size) -> List<u8> {
+  require row_size >= 1, dots.size % row_size == 0
+
   var stream = List<u8>()
   for start in 0..dots.size by row_size {
     pack_row(dots[start..start + row_size], dots[max(0, start - row_size)..start], edit stream)
