@@ -88,6 +88,8 @@ These hold for every input and every width of row, in the vector code as well as
 ### Where the proofs stop
 The claims are stated against meaning.stet, a separate statement of the format that shares no code with the packer or the printer. That it says what this page says is for a reader to check, with the help of the tests that are worked by hand. The proofs take the compiler and std on trust, including the vector instructions that the loops become. Nothing is proved of the demo or the benchmark.
 
+A program that imports the package proves some of its helpers' claims again, which adds about half a minute to that program's first `stet prove`.
+
 You needn't read proofs/ to rely on the claims. If you change the packer, this is where its argument is:
 
 | In proofs/ | What it shows |
