@@ -77,6 +77,7 @@ pub fn time_to_send(bytes: Size, baud: Baud) -> Duration {
 pub fn Printer.print(edit self, stream: [u8], edit paper: List<u8>) fails Refused {
   claim terminates
   claim never panics except [count_is_full]
+  claim before count_is_full() { old @bytes_received + stream.size > 1 << 56 }
   claim fails == not is_valid(stream, 0, old @row.size, old @has_row)
   claim paper == old paper + all_dots(stream, 0, old @row, old @has_row)
   claim if fails Refused { reason, offset } {
