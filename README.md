@@ -81,9 +81,9 @@ These hold for every input and every width of row, in the vector code as well as
 - **`print` and `unpack` accept exactly the streams that follow the format, and give exactly their dots.** `print` keeps the whole rows before the first bad one, and prints nothing else.
 - A refusal has the reason and the offset of the stream's first fault.
 - `print` adds at most 128 bytes to the paper for each byte that it gets. The row that it remembers is the last that it printed, or none after a refusal.
-- The time on the line is that of every byte received, rounded up to a microsecond, for any total up to a thousand years.
+- The time on the line is that of every byte received, rounded up to a microsecond, and `time_to_send` gives the same for any number of bytes. Both stop at the longest Duration, which is about 36,000 years.
 
-`pack`, `Packer.pack`, `unpack` and `print` always end. They never panic, unless memory runs out or one printer has been sent more than 2^56 bytes. The build still checks some indexes and sums at run time, but those checks can't fail.
+`pack`, `Packer.pack`, `unpack`, `print`, `time_on_line` and `time_to_send` always end. They never panic, unless memory runs out or one printer has been sent more than 2^56 bytes. The build still checks some indexes and sums at run time, but those checks can't fail.
 
 ### Where the proofs stop
 The claims are stated against meaning.stet, a separate statement of the format that shares no code with the packer or the printer. That it says what this page says is for a reader to check, with the help of the tests that are worked by hand. The proofs take the compiler and std on trust, including the vector instructions that the loops become. Nothing is proved of the demo or the benchmark.

@@ -114,9 +114,9 @@ pub spec fn is_fault(fault: Fault?, reason: Reason, offset: Int) -> Bool {
   fault is some(found) and found.reason == reason and found.offset == offset
 }
 
-// Whether this is how long the bytes take at ten bits each, rounded up to a microsecond. It allows
-// any answer beyond a thousand years, since a Duration's range is limited.
+// Whether this is how long the bytes take at ten bits each, rounded up to a microsecond. A time
+// that's too long for a Duration has to be the longest one, which is about 36,000 years.
 pub spec fn is_line_time(time: Duration, bytes: Int, baud: Int) -> Bool {
   micros = (bytes * 10 * 1_000_000).ceil_div(max(baud, 1))
-  time.micros() == micros or micros > 1000 * 366 * 86_400 * 1_000_000
+  time.micros() == min(micros, 1 << 60)
 }

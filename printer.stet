@@ -56,6 +56,8 @@ pub spec fn Printer.last_row(self) -> [u8] {
 
 // How long the line has taken to carry every byte so far, including those of a refused stream.
 pub fn Printer.time_on_line(self) -> Duration {
+  claim terminates
+  claim never panics
   claim is_line_time(result, @bytes_received, @baud)
 
   time_to_send(@bytes_received, @baud)

@@ -58,4 +58,10 @@ pub fn unpack(stream: [u8], row_size: RowSize) -> List<u8> fails Refused {
 }
 
 // How long a line takes to carry this many bytes, at ten bits each, rounded up to a microsecond.
-pub fn time_to_send(bytes: Size, baud: Baud) -> Duration { printer.time_to_send(bytes, baud) }
+pub fn time_to_send(bytes: Size, baud: Baud) -> Duration {
+  claim terminates
+  claim never panics
+  claim meaning.is_line_time(result, bytes, baud)
+
+  printer.time_to_send(bytes, baud)
+}

@@ -56,3 +56,9 @@ test "a partial row is refused, and changes nothing" {
   expect stream == [0x81, 1, 2, 0x01]
   expect "{PartialRow { extra_bytes: 1 }}" == "the last row is incomplete, with only 1 byte"
 }
+
+test "the time to send stops at the longest Duration" {
+  expect time_to_send(960, 9600) == 1s
+  expect time_to_send(115_292_150_460, 1) == 1_152_921_504_600s
+  expect time_to_send(each(115_292_150_461, 1 << 56), 1).micros() == 1 << 60
+}
