@@ -75,7 +75,7 @@ These hold for every input and every width of row, in the vector code as well as
 **Packing**
 - **The printer ends up with the dots that were packed.** `unpack` undoes `pack`. If a printer is given each call's bytes from one Packer in turn, it accepts them and prints just those dots, however the rows are divided among the calls. A new Packer's stream prints the same whatever the printer did before (proved.stet).
 - **No row has a shorter encoding.** No shorter stream makes a printer that has the same row above print the same dots. That's so for each call of `pack` or `Packer.pack`, whether it's given one row or many.
-- Both fail exactly when the dots don't divide into whole rows, and then neither the Packer nor the stream has changed.
+- Both fail exactly when the dots don't divide into whole rows. They then say how many bytes were left over, and neither the Packer nor the stream has changed.
 
 **Printing**
 - **`print` and `unpack` accept exactly the streams that follow the format, and give exactly their dots.** `print` keeps the whole rows before the first bad one, and prints nothing else.

@@ -24,6 +24,7 @@ pub fn pack(dots: [u8], row_size: RowSize) -> List<u8> fails PartialRow {
   claim terminates
   claim never panics
   claim fails == (dots.size % row_size != 0)
+  claim if fails PartialRow { extra_bytes } { extra_bytes == dots.size % row_size }
   claim if succeeds { meaning.sends_best(result, dots, [], row_size) }
 
   // The real printer ends up with these dots, and wouldn't for any shorter stream.
