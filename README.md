@@ -74,8 +74,9 @@ These hold for every input and every width of row, in the vector code as well as
 
 **Packing**
 - **The printer ends up with the dots that were packed.** `unpack` undoes `pack`. If a printer is given each call's bytes from one Packer in turn, it accepts them and prints just those dots, however the rows are divided among the calls. A new Packer's stream prints the same whatever the printer did before (proved.stet).
+- If two streams from `pack` are joined into one, `unpack` gives both pictures (proved.stet).
 - **No row has a shorter encoding.** No shorter stream makes a printer that has the same row above print the same dots. That's so for each call of `pack` or `Packer.pack`, whether it's given one row or many.
-- Both fail exactly when the dots don't divide into whole rows. They then say how many bytes were left over, and neither the Packer nor the stream has changed.
+- Those two fail exactly when the dots don't divide into whole rows. They then say how many bytes were left over, and neither the Packer nor the stream has changed.
 
 **Printing**
 - **`print` and `unpack` accept exactly the streams that follow the format, and give exactly their dots.** `print` keeps the whole rows before the first bad one, and prints nothing else.
@@ -102,7 +103,6 @@ You needn't read proofs/ to rely on the claims. If you change the packer, this i
 
 ## What's only tested
 - **Which of several equally short encodings is sent,** and so that packing a row at a time gives the very same bytes as packing all at once. Every pattern of up to seven bytes, drawn rows of up to 140, and receipts are compared byte for byte with a plain packer. So is one Packer that's given a mix of single rows and batches.
-- **Two streams that are joined into one print both pictures.** Sending them one after the other is proved.
 - **The real vector instructions.** test/real_vectors.stet compares them with a plain packer and a plain printer. Each printer gets several long streams in turn, which no packer would write, and some are cut or damaged. test/without_avx512.sh does the same without AVX-512. The AVX-512 versions are only tried on a processor that has it.
 - **The speed.** test/full_size.stet fails if a hundred thousand rows take more than five seconds to pack.
 - The wording of the failures' messages.

@@ -1,6 +1,7 @@
-// A law about a packer and a printer together, which only proofs use.
+// Laws about a packer and a printer together, which only proofs use.
 
-import ./rowpack { Packer, PartialRow, Printer, Refused }
+import ./proofs/joining { joined_prints }
+import ./rowpack { pack, Packer, PartialRow, Printer, Refused, RowSize, unpack }
 
 // Whether the printer has the row that the packer may copy from. A new packer needs none, so it's
 // in step with any printer of its width, even one that has just refused a stream.
@@ -19,4 +20,16 @@ pub fn send(edit till: Packer, edit device: Printer, dots: [u8], edit paper: Lis
   var stream = List<u8>()
   till.pack(dots, edit stream)
   device.print(stream, edit paper)
+}
+
+// Two streams from `pack` can be joined into one, which prints both pictures.
+pub fn print_joined(logo: [u8], body: [u8], row_size: RowSize) -> List<u8>
+    fails PartialRow | Refused {
+  claim if logo.size % row_size == 0 and body.size % row_size == 0 {
+    succeeds and result == logo + body
+  }
+
+  (first, second) = (pack(logo, row_size), pack(body, row_size))
+  proof joined_prints(first, logo, second, body, row_size)
+  unpack(first + second, row_size)
 }
