@@ -74,6 +74,7 @@ These hold for every input and every width of row, in the vector code as well as
 
 **Packing**
 - **The printer ends up with the dots that were packed.** `unpack` undoes `pack`. If a printer is given each call's bytes from one Packer in turn, it accepts them and prints just those dots, however the rows are divided among the calls. A new Packer's stream prints the same whatever the printer did before (proved.stet).
+- If a till carries on with the same Packer after a refusal, no wrong dot is printed. Each call is refused whole until one prints just its dots, and from then on they all do (proved.stet). The refused rows are missing from the paper.
 - If two streams from `pack` are joined into one, `unpack` gives both pictures (proved.stet).
 - **No row has a shorter encoding.** No shorter stream makes a printer that has the same row above print the same dots. That's so for each call of `pack` or `Packer.pack`, whether it's given one row or many.
 - Those two fail exactly when the dots don't divide into whole rows. They then say how many bytes were left over, and neither the Packer nor the stream has changed.

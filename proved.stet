@@ -1,6 +1,6 @@
 // Laws about a packer and a printer together, which only proofs use.
 
-import ./proofs/joining { joined_prints }
+import ./proofs/joining { all_or_nothing, joined_prints }
 import ./rowpack { pack, Packer, PartialRow, Printer, Refused, RowSize, unpack }
 
 // Whether the printer has the row that the packer may copy from. A new packer needs none, so it's
@@ -19,6 +19,24 @@ pub fn send(edit till: Packer, edit device: Printer, dots: [u8], edit paper: Lis
 
   var stream = List<u8>()
   till.pack(dots, edit stream)
+  device.print(stream, edit paper)
+}
+
+// A refusal leaves the printer with no row. If the till carries on with the same packer, no wrong
+// dot is printed: either the call is refused whole, or it prints and the two are in step again.
+pub fn carry_on(edit till: Packer, edit device: Printer, dots: [u8], edit paper: List<u8>)
+    fails PartialRow | Refused {
+  proved require till.width() == device.width() and device.last_row().is_empty()
+  claim if succeeds {
+    paper == old paper + dots and (dots.is_empty() or are_in_step(till, device))
+  } else {
+    paper == old paper and device.last_row().is_empty()
+  }
+
+  spec above = till.last_row()
+  var stream = List<u8>()
+  till.pack(dots, edit stream)
+  proof all_or_nothing(stream, dots, above, till.width())
   device.print(stream, edit paper)
 }
 

@@ -1,4 +1,4 @@
-// What follows from meaning.stet about a stream that comes after another.
+// What follows from meaning.stet about a stream that comes after another, or after a refusal.
 
 import ../meaning { all_dots, covered, is_valid, length, prints, row_dots, row_end, sends_best }
 import ./reading { rest_of_stream, size_of_row }
@@ -54,5 +54,45 @@ proof fn row_ignores_rest(stream: [u8], rest: [u8], at: Int, above: [u8], has_ab
   if above.size > 0 {
     header = stream[at]
     row_ignores_rest(stream, rest, at + length(header), above[covered(header)..], has_above)
+  }
+}
+
+// A printer with no row prints all of a stream that was packed under `above`, or else none of it.
+pub proof fn all_or_nothing(stream: [u8], dots: [u8], above: [u8], row_size: Int) {
+  require row_size > 0, above.size == 0 or above.size == row_size
+  require sends_best(stream, dots, above, row_size)
+  claim every held: List<u8> {
+    if held.size == row_size { is_all_or_nothing(stream, dots, held) }
+  } by {
+    if above.size > 0 { without_row(stream, dots, above, held) }
+  }
+}
+
+pub spec fn is_all_or_nothing(stream: [u8], dots: [u8], held: [u8]) -> Bool {
+  all_dots(stream, 0, held, false) == if is_valid(stream, 0, held.size, false) { dots } else { [] }
+}
+
+proof fn without_row(stream: [u8], dots: [u8], above: [u8], held: [u8]) {
+  require above.size > 0, held.size == above.size, prints(stream, dots, above, true)
+  claim is_all_or_nothing(stream, dots, held)
+
+  if row_end(stream, 0, held.size, false) is not none { row_ignores_above(stream, 0, above, held) }
+}
+
+// A row with no copies is read the same whatever is above it.
+proof fn row_ignores_above(stream: [u8], at: Int, above: [u8], held: [u8]) {
+  require held.size == above.size, row_end(stream, at, held.size, false) is not none
+  decreases above.size
+  claim row_end(stream, at, above.size, true) == row_end(stream, at, held.size, false)
+  claim row_dots(stream, at, above) == row_dots(stream, at, held)
+
+  if above.size > 0 {
+    header = stream[at]
+    row_ignores_above(
+      stream,
+      at + length(header),
+      above[covered(header)..],
+      held[covered(header)..],
+    )
   }
 }
