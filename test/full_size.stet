@@ -53,17 +53,21 @@ fn run(name: Str, dots: [u8], row_size: rowpack.RowSize, fewest: Size) -> Bool {
   paper = rowpack.unpack(stream, row_size)
   printed = Clock.monotonic()
 
-  times = "packed in {(packed - start).ms()} ms, printed in {(printed - packed).ms()} ms"
+  var packer = rowpack.Packer.new(row_size), by_row = List<u8>()
+  for row in dots.chunks(row_size) { packer.pack(row, edit by_row) }
+  (whole_time, by_row_time) = (packed - start, Clock.monotonic() - printed)
+
+  packing = "packed in {whole_time.ms()} ms, or {by_row_time.ms()} ms by the row"
+  times = "{packing}, printed in {(printed - packed).ms()} ms"
   Console.print("{name}: {dots.size.with_commas()} bytes to {stream.size.with_commas()}, {times}")
   if paper != dots { Log.line("{name}: the printer got the wrong dots") }
 
-  var packer = rowpack.Packer.new(row_size), by_row = List<u8>()
-  for row in dots.chunks(row_size) { packer.pack(row, edit by_row) }
   is_shortest = stream.size == fewest and by_row == stream
   if not is_shortest {
     Log.line("{name}: the stream isn't the one expected, whole or by the row")
   }
 
-  if packed - start > time_limit { Log.line("{name}: packing took more than {time_limit}") }
-  paper == dots and is_shortest and packed - start <= time_limit
+  is_in_time = max(whole_time, by_row_time) <= time_limit
+  if not is_in_time { Log.line("{name}: packing took more than {time_limit}") }
+  paper == dots and is_shortest and is_in_time
 }
