@@ -18,8 +18,6 @@ proof fn joined_under(first: [u8], logo: [u8], second: [u8], body: [u8], held: [
   require sends_best(first, logo, [], held.size), sends_best(second, body, [], held.size)
   claim prints(first + second, logo + body, held, false)
 
-  prove prints(first, logo, held, false)
-
   reads_both(first, second, body, 0, held, false)
 }
 
@@ -37,8 +35,8 @@ proof fn reads_both(first: [u8], second: [u8], dots: [u8], at: Int, above: [u8],
     row_ignores_rest(first, second, at, above, has_above)
     reads_both(first, second, dots, end, row_dots(first, at, above), true)
   } else {
+    // The first stream has ended, and the second doesn't depend on the row that it left.
     prove prints(second, dots, above, has_above)
-    prove (first + second)[first.size..] == second
     rest_of_stream(first + second, first.size, 0, above)
   }
 }
