@@ -3,6 +3,7 @@
 ## Open questions
 - SPEC.md doesn't say what lies above the first row. Here nothing does: a first row never copies, and a printer with no row refuses a copy. A blank row above would save a byte or so on each receipt, but a stream would then print wrongly after any other, so a logo couldn't be packed once and sent many times.
 - SPEC.md doesn't say what a printer does after a refusal. Here it keeps the whole rows that came before, prints nothing of the bad row or what follows it, and forgets its previous row.
+- SPEC.md sets no widest row, and neither does the package. `Printer.new` and `unpack` reserve a whole row before they read a packet, so a width that's too large for memory stops the program, even if the stream is empty or would be refused. A limit in `RowSize` would rule that out, if the owner names one.
 
 ## Rules that must always hold
 1. The printer ends up with exactly the dots that the till gave the packer.

@@ -29,6 +29,8 @@ This prints `8 bytes in 8.334ms, same dots: true`.
 | `unpack(stream, row_size)` | Returns what a new printer would print, or fails with `Refused`. |
 | `time_to_send(bytes, baud)` | How long any number of bytes would take, at ten bits each (8N1). |
 
+A printer reserves memory for a whole row as it's made, so check a row size that comes from outside before you give it to `Printer.new` or `unpack`.
+
 ## The demo
 It makes up a receipt with a logo, lettering and a bar code, and sends it to the printer. Given a file's name, it saves the printed receipt there as a picture.
 
@@ -67,7 +69,7 @@ bench/day.stet is a busy shop's day: 100,000 rows of receipts, half 384 dots wid
 
 Rows of up to 1,024 dots are searched and decoded by vector code, with at most about 20 KB of scratch space on the stack. plan.stet explains the search. The code is much slower where vectors are emulated, as in a development build or JavaScript.
 
-Wider rows are searched a position at a time, at up to 15 ns a byte, so the time is in proportion to the bytes however wide they are. test/full_size.stet times those, and noise and other hard cases.
+Wider rows are searched a position at a time, at up to about 15 ns a byte, so the time is in proportion to the bytes however wide they are. test/full_size.stet times those, and noise and other hard cases.
 
 ## What's proved
 These hold for every input and every width of row, in the vector code as well as the plain code.
@@ -101,6 +103,7 @@ You needn't read proofs/ to rely on the claims. If you change the packer, this i
 | long_literal.stet, long_repeat.stet | Where one is too long, the breaks in long_packet.stet give the cheapest that fit. |
 | layout.stet, packing.stet, batch_rows.stet | What it takes for a plan, a row's bytes and a batch's bytes to be right. |
 | round_trip.stet | Such bytes print the dots, and no fewer do. |
+| joining.stet | What they print after another stream, or after a refusal. |
 
 ## What's only tested
 - **Which of several equally short encodings is sent,** and so that packing a row at a time gives the very same bytes as packing all at once. Every pattern of up to seven bytes, drawn rows of up to 140, and receipts are compared byte for byte with a plain packer. So is one Packer that's given a mix of single rows and batches.
