@@ -1,19 +1,25 @@
 # Notes
 
 ## Open questions
-- SPEC.md doesn't say what lies above the first row. Here nothing does: a first row never copies, and a printer with no row refuses a copy. A blank row above would save a byte or so on each receipt, but a stream would then print wrongly after any other, so a logo couldn't be packed once and sent many times.
-- SPEC.md doesn't say what a printer does after a refusal. Here it keeps the whole rows that came before, prints nothing of the bad row or what follows it, and forgets its previous row.
-- SPEC.md sets no widest row, and neither does the package. `Printer.new` and `unpack` reserve a whole row before they read a packet, so a width that's too large for memory stops the program, even if the stream is empty or would be refused. A limit in `RowSize` would rule that out, if the owner names one.
+- What should happen if a checked printer restarts in the middle of a receipt? Only a till's restart is provided for. A restarted printer expects number 0 and a sender opens the line only once, so its frames miss until the till makes a new Sender. Worse, if the frame that's out has number 255, the answer `00 ff` confirms it though it was dropped. Mending that would take a change to the answers.
+- What should a till resend if it gives up on a Sender and makes a new one? The frame that was out may have printed, with only its answers lost. Giving the new Sender every unconfirmed row would then print that frame's rows twice. Going on with the same Sender is safe.
 
 ## Rules that must always hold
 1. The printer ends up with exactly the dots that the till gave the packer.
 2. No row could have been sent in fewer bytes, given the row above it.
 3. A packet that's cut short, or that runs past the row's end, is refused, and no part of its row is printed.
-4. No bytes on the line can crash the printer, and it accepts every stream that follows the format.
-5. The time that the printer reports is what the line takes to carry every byte that was sent.
-6. A hundred thousand rows, each a few hundred dots wide, pack in seconds.
+4. No bytes on the line can crash either printer or the sender, and the plain printer accepts every stream that follows the format.
+5. The time that a printer reports is what the line takes to carry every byte that it received, and every byte of its answers.
+6. A hundred thousand rows, each a few hundred dots wide, pack in seconds. They cross a checked line in seconds too, whether they're given at once or singly.
+7. While each frame and answer arrives intact, lost, cut short or with one byte changed, the paper holds exactly the first rows given to the sender, in order, each once, including every confirmed row.
+8. A sender's payloads, each taken once, are together exactly the bytes that `pack` gives for the same rows.
+9. However much arrives, a checked printer holds only one frame's worth, besides its previous row.
+10. A frame that's dropped or refused prints nothing, and leaves the row above and the expected number alone.
 
 ## Other rules
+- Nothing lies above a first row, so it never copies.
 - Where several encodings of a row are equally short, the choice is made from the left, and a copy is preferred to a repeat, and a repeat to a literal. Among packets of one kind, the longest copy, the longest repeat or the shortest literal wins.
 - A packet that both runs past its row's end and is cut short is refused as `:past_row_end`.
 - Every byte of a refused stream counts toward the time on the line, including those after the bad packet.
+- A frame is out from when it's first asked for until it's confirmed, even after its eighth miss. Every answer in that time counts, whether or not the till has asked for the frame again.
+- A sound frame that has anything before or after it, with no quiet between, has the wrong size and is dropped.
