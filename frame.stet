@@ -1,0 +1,56 @@
+// The checked line's frames and answers, which the sender and the checked printer share.
+//
+//   a frame     the payload's length, the frame's number, the payload, and two bytes of check
+//   an answer   the number that the printer now expects, and 255 minus that
+
+import ./packet { RowSize }
+
+pub const max_payload = 255
+
+// The length, the number and the check.
+const overhead = 4
+
+pub const max_size = max_payload + overhead
+
+// A row that's this narrow fits in one frame, even if it doesn't shrink.
+pub type CheckedRowSize = RowSize where it <= 250
+
+pub data Frame { number: u8, payload: [u8] }
+
+pub fn encode(number: u8, payload: [u8]) -> List<u8> {
+  require payload.size <= max_payload
+
+  var bytes: List<u8> = [u8(payload.size), number]
+  bytes.extend(payload)
+  bytes.put_be16(check_of(bytes))
+  bytes
+}
+
+// Returns none if the size or the check is wrong.
+pub fn decode(bytes: [u8]) -> Frame? {
+  length = try bytes.first()
+  if bytes.size != Int(length) + overhead { return none }
+
+  end = bytes.size - 2
+  if bytes.be16(end) != check_of(bytes[..end]) { return none }
+  Frame { number: bytes[1], payload: bytes[2..end] }
+}
+
+pub fn number_after(number: u8) -> u8 { number +% 1 }
+
+pub fn answer(expected: u8) -> List<u8> { [expected, 255 - expected] }
+
+// CRC-16/CCITT-FALSE. std's HighCrc gives the same, but nothing is proved of it, and the line
+// depends on every changed byte being caught.
+fn check_of(bytes: [u8]) -> u16 {
+  var check: u16 = 0xffff
+  for byte in bytes { check = add_to_check(check, byte) }
+  check
+}
+
+// Divides by x^16 + x^12 + x^5 + 1, which is 0x1021, eight bits at once.
+fn add_to_check(check: u16, byte: u8) -> u16 {
+  top = (check >> 8) ^ u16(byte)
+  quotient = top ^ (top >> 4)
+  (check <<% 8) ^ (quotient <<% 12) ^ (quotient <<% 5) ^ quotient
+}
