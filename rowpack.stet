@@ -3,6 +3,8 @@
 
 pub module
 
+import ./checked_printer
+import ./frame
 import ./meaning
 import ./packer
 import ./packet
@@ -17,6 +19,10 @@ pub type Printer = printer.Printer
 pub type Refused = printer.Refused
 pub type Reason = printer.Reason
 pub type Baud = printer.Baud
+
+// The two ends of a line that may lose or damage bytes. frame.stet describes what crosses it.
+pub type CheckedRowSize = frame.CheckedRowSize
+pub type CheckedPrinter = checked_printer.CheckedPrinter
 
 // Packs a picture whose rows lie end to end in `dots`. The stream doesn't depend on what was
 // printed before it, so it can be kept and sent again, or joined to another.
