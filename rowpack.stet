@@ -9,6 +9,7 @@ import ./meaning
 import ./packer
 import ./packet
 import ./printer
+import ./sender
 
 pub type RowSize = packet.RowSize
 
@@ -22,6 +23,8 @@ pub type Baud = printer.Baud
 
 // The two ends of a line that may lose or damage bytes. frame.stet describes what crosses it.
 pub type CheckedRowSize = frame.CheckedRowSize
+pub type Sender = sender.Sender
+pub type NotConfirmed = sender.NotConfirmed
 pub type CheckedPrinter = checked_printer.CheckedPrinter
 
 // Packs a picture whose rows lie end to end in `dots`. The stream doesn't depend on what was
