@@ -1,0 +1,152 @@
+// Both ends of a checked line together, in cases whose bytes were worked out by the owner.
+
+import codec
+import rowpack { CheckedPrinter, CheckedRowSize, NotConfirmed, PartialRow, Refused, Sender }
+
+fn hex(text: Str) -> List<u8> { codec.from_hex(text.replace(" ", "")) else panic("not hex") }
+
+const a = hex("ff ff ff ff")
+const b = hex("80 18 18 01")
+const open = hex("00 00 1d 0f")
+const abb = hex("08 01 c3 ff 83 80 18 18 01 03 69 e0")
+
+type Line { till: Sender, device: CheckedPrinter, paper: List<u8> = [] }
+
+// Returns the printer's answer to these bytes and a quiet.
+fn Line.deliver(edit self, bytes: [u8]) -> List<u8> {
+  @device.receive(bytes)
+  @device.quiet(edit @paper)
+}
+
+// The sender has been given the dots, and its opening frame has been confirmed.
+fn opened(dots: [u8], row_size: CheckedRowSize = 4) -> Line {
+  var line = Line { till: Sender(row_size), device: CheckedPrinter(row_size) }
+  line.till.add(dots)
+  expect line.till.frame() == open
+  expect line.deliver(open) == hex("01 fe")
+  line.till.hear(hex("01 fe"))
+  line
+}
+
+fn after_clean_line() -> Line {
+  var line = opened(a + b + b)
+  expect line.till.frame() == abb
+  for byte in abb { line.device.receive([byte]) }
+  expect line.device.quiet(edit line.paper) == hex("02 fd")
+  line.till.hear(hex("02 fd"))
+  line
+}
+
+test "a clean line" {
+  var line = after_clean_line()
+  expect line.paper == a + b + b
+  expect line.till.confirmed_rows == 3 and line.till.unconfirmed_rows() == 0
+  expect line.till.frame() is none
+  expect line.device.bytes_on_line == 20 and line.device.time_on_line() == 20_834us
+}
+
+test "a damaged frame, and a lost answer" {
+  var line = opened(a + b + b)
+  expect line.till.frame() == abb
+  expect line.deliver(hex("08 01 c3 fe 83 80 18 18 01 03 69 e0")) == hex("01 fe")
+  expect line.paper == []
+  line.till.hear(hex("01 fe"))
+
+  expect line.till.frame() == abb
+  expect line.deliver(abb) == hex("02 fd")
+  line.till.hear([])
+  expect line.paper == a + b + b and line.till.confirmed_rows == 0
+
+  expect line.till.frame() == abb
+  expect line.deliver(abb) == hex("02 fd")
+  line.till.hear(hex("02 fd"))
+  expect line.paper == a + b + b and line.till.confirmed_rows == 3
+  expect line.device.bytes_on_line == 48 and line.device.time_on_line() == 50ms
+}
+
+test "rows that come while a frame is out" {
+  var line = opened([])
+  line.till.add(a)
+  expect line.till.frame() == hex("02 01 c3 ff 03 6f")
+  line.till.add(b)
+  expect line.till.add([1, 2, 3, 4, 5]) fails PartialRow { extra_bytes: 1 }
+  line.till.add(b)
+  expect line.till.frame() == hex("02 01 c3 ff 03 6f")
+  expect line.till.unconfirmed_rows() == 3
+  line.till.hear(hex("02 fd"))
+  expect line.till.frame() == hex("06 02 83 80 18 18 01 03 9e f2")
+}
+
+test "full frames" {
+  dots = List.filled(600 * 48, u8(0))
+  var line = opened(dots, 48), progress = List<(Int, Int)>()
+  while line.till.frame() is some(frame) {
+    answer = line.deliver(frame)
+    line.till.hear(answer)
+    progress.push((frame.size - 4, line.till.confirmed_rows))
+  }
+
+  expect progress == [(255, 254), (255, 509), (91, 600)]
+  expect line.paper == dots
+  expect line.device.bytes_on_line == 625 and line.device.time_on_line() == 651_042us
+}
+
+test "the widest rows, and numbers that wrap" {
+  dots = List.filled_by(300 * 250, at => u8.wrap(at / 250 + at % 250))
+  var line = opened(dots, 250), sent = List<(u8, List<u8>)>()
+  while line.till.frame() is some(frame) {
+    answer = line.deliver(frame)
+    line.till.hear(answer)
+    sent.push((frame[1], answer))
+    expect frame.size == 258 and line.till.confirmed_rows == sent.size
+  }
+
+  expect sent.size == 300
+  expect sent[254] == (255, hex("00 ff")) and sent[255] == (0, hex("01 fe"))
+  expect line.paper == dots
+}
+
+test "a pulled cable" {
+  var line = opened(a + b + b)
+  expect line.till.frame() == abb
+  for answer in ["01 fe", "02", "02 fc", "02 fd 00", "03 fc", "", ""] {
+    line.till.hear(hex(answer))
+  }
+
+  expect line.till.hear([]) fails NotConfirmed { confirmed_rows: 0 }
+
+  expect line.till.frame() == abb
+  for _ in 0..7 { line.till.hear([]) }
+  line.till.hear(hex("02 fd"))
+  expect line.till.confirmed_rows == 3
+}
+
+test "a sound frame with a bad packet" {
+  var line = after_clean_line()
+  expect line.deliver(hex("03 02 03 c4 00 91 76")) fails Refused {
+    reason: :past_row_end,
+    offset: 1,
+  }
+
+  expect line.paper == a + b + b
+  expect line.deliver(hex("01 02 03 ad ad")) == hex("03 fc")
+  expect line.paper == a + b + b + b
+}
+
+test "babble, and a till that restarts" {
+  var line = after_clean_line()
+  expect line.deliver(List.filled(1_000_000, u8(0xff))) == hex("02 fd")
+  expect line.paper == a + b + b
+  expect line.device.quiet(edit line.paper) == []
+
+  line.till = Sender(4)
+  line.till.add(b)
+  for (frame, answer) in [(open, "01 fe"), (hex("05 01 83 80 18 18 01 ac ca"), "02 fd")] {
+    expect line.till.frame() == frame
+    expect line.deliver(frame) == hex(answer)
+    line.till.hear(hex(answer))
+  }
+
+  expect line.paper == a + b + b + b
+  expect line.device.bytes_on_line == 1_000_039
+}
