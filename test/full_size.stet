@@ -1,6 +1,6 @@
 // Packs and prints a hundred thousand rows of each of several kinds, and says how long it took.
-// It fails if any dot is wrong, if a stream isn't the shortest, or if packing takes more than a few
-// seconds.
+// It fails if any dot is wrong, if a stream isn't the shortest, or if packing or crossing a checked
+// line takes more than a few seconds.
 
 import random
 import rowpack
@@ -26,6 +26,12 @@ fn main() -> u8 {
     run("stripes", List.filled_by(size, i => u8(i / wide_row % 2)), wide_row, 400_000),
     // The time has to stay linear in a row's width too.
     run("two huge rows", List.filled_by(size, _ => u8(rng.below(2))), size / 2, 5_580_271),
+    cross("receipts", receipts(), Roll.narrow.row_size()),
+    // Each of the widest rows takes a frame of its own, and the narrowest take the most to fill
+    // one.
+    cross("widest noise", rng.bytes(row_count * 250), 250),
+    cross("widest speckle", List.filled_by(row_count * 250, _ => u8(rng.below(2))), 250),
+    cross("narrowest blank", List.filled(row_count, u8(0)), 1),
   ]
 
   if results.all(passed => passed) { 0 } else { 1 }
@@ -70,4 +76,36 @@ fn run(name: Str, dots: [u8], row_size: rowpack.RowSize, fewest: Size) -> Bool {
   is_in_time = max(whole_time, by_row_time) <= time_limit
   if not is_in_time { Log.line("{name}: packing took more than {time_limit}") }
   paper == dots and is_shortest and is_in_time
+}
+
+// How a till gives its rows to the sender. With `in_turn`, each is sent before the next is given.
+type Giving = at_once | singly | in_turn
+
+fn cross(name: Str, dots: [u8], row_size: rowpack.CheckedRowSize) -> Bool {
+  var has_passed = true
+  for giving in Giving.all {
+    start = Clock.monotonic()
+    var till = rowpack.Sender.new(row_size), device = rowpack.CheckedPrinter.new(row_size)
+    var paper = List<u8>(), payloads = List<u8>()
+    step = if giving is :at_once { dots.size } else { row_size }
+    for at in 0..dots.size by step {
+      till.add(dots[at..at + step])
+      if giving is :singly and at + step < dots.size { continue }
+      while till.frame() is some(frame) {
+        payloads.extend(frame[2..frame.size - 2])
+        device.receive(frame)
+        till.hear(device.quiet(edit paper))
+      }
+    }
+
+    time = Clock.monotonic() - start
+    label = "{name}, given {giving.name}"
+    Console.print("{label}: crossed a checked line in {time.ms()} ms")
+    is_right = paper == dots and payloads == rowpack.pack(dots, row_size)
+    if not is_right { Log.line("{label}: the paper or the payloads are wrong") }
+    if time > time_limit { Log.line("{label}: crossing took more than {time_limit}") }
+    has_passed = has_passed and is_right and time <= time_limit
+  }
+
+  has_passed
 }

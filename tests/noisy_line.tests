@@ -1,0 +1,144 @@
+// The checked line's rules, on drawn rows and drawn damage, and the damage that it can't catch.
+
+import crc
+import random
+import rowpack { CheckedPrinter, CheckedRowSize, NotConfirmed, Sender }
+import ../demo/noise
+import ./drawn { row_under }
+import ./plain
+
+const ccitt = crc.HighCrc.of(0x1021, 16)
+
+fn plain_frame(number: Int, payload: [u8]) -> List<u8> {
+  start = [u8(payload.size), u8(number % 256)] + payload
+  start + u16(ccitt.update_raw(0xffff, start)).be_bytes()
+}
+
+// Sends rows that come a few at a time, over a line that damages half of what it carries. The
+// printer may have been used before.
+fn check_noisy_line(row_size: CheckedRowSize, edit device: CheckedPrinter, edit rng: random.Rng) {
+  var till = Sender(row_size), row = rng.bytes(row_size)
+  var given = List<u8>(), paper = List<u8>(), frames = List<List<u8>>()
+  while given.size < 20 * row_size or till.unconfirmed_rows() > 0 {
+    if given.size < 20 * row_size {
+      start = given.size
+      for _ in 0..rng.below(5) {
+        if rng.chance(0.7) {
+          row = if rng.chance(0.2) { rng.bytes(row_size) } else { row_under(row, edit rng) }
+        }
+
+        given.extend(row)
+      }
+
+      till.add(given[start..])
+    }
+
+    frame = till.frame() else continue
+    if frames.last() != frame { frames.push(frame) }
+    for piece in noise.carry(frame, 0.5, edit rng).chunks(rng.between(1, 300)) {
+      device.receive(piece)
+    }
+
+    answer = device.quiet(edit paper)
+    till.hear(noise.carry(answer, 0.5, edit rng)) catch e {
+      expect e.confirmed_rows == till.confirmed_rows
+    }
+
+    expect given.starts_with(paper) and paper.size % row_size == 0
+    expect paper.size >= till.confirmed_rows * row_size
+    expect (till.confirmed_rows + till.unconfirmed_rows()) * row_size == given.size
+  }
+
+  payloads = frames.map(frame => copy frame[2..frame.size - 2])
+  expect payloads.join([]) == rowpack.pack(given, row_size)
+  for number, frame in frames { expect frame == plain_frame(number, payloads[number]) }
+}
+
+test "the paper is right at every step, for one till and then another" (seed: u64) {
+  var rng = random.new(seed)
+  row_size = [1, 64, 128, 129, 250].get(rng.below(15)) else rng.between(1, 250)
+  var device = CheckedPrinter(row_size)
+  for _ in 0..2 { check_noisy_line(row_size, edit device, edit rng) }
+}
+
+test "a damaged opening frame does no harm where the printer already expects number 1" {
+  var till = Sender(2), device = CheckedPrinter(2), paper = List<u8>()
+  device.receive(plain_frame(0, [0x81, 1, 2]))
+  _ = device.quiet(edit paper)
+
+  // Its answer looks like a confirmation, so the printer keeps the old row, but nothing copies it.
+  till.add([1, 2, 1, 3])
+  _ = till.frame()
+  device.receive([0])
+  till.hear(device.quiet(edit paper))
+  device.receive(till.frame() else [])
+  till.hear(device.quiet(edit paper))
+  expect paper == [1, 2, 1, 2, 1, 3] and till.confirmed_rows == 2
+}
+
+test "the checked printer does what a plain one does, whatever arrives" (seed: u64) {
+  var rng = random.new(seed)
+  row_size = rng.between(1, 4)
+  var device = CheckedPrinter(row_size), above = List<u8>(), expected = 0, carried = 0
+  for _ in 0..60 {
+    // These bytes often make whole rows, and often don't.
+    likely: [u8] = [0x00, 0xc0, u8(row_size - 1), u8(0xbf + row_size), u8(0xbf + row_size), 0x81]
+    payload = List.filled_by(rng.below(6), _ => likely[rng.below(likely.size)])
+    number = if rng.chance(0.8) { expected } else { rng.below(256) }
+    sent = plain_frame(number, payload)
+    arrived = noise.carry(sent, 0.2, edit rng) + rng.bytes(if rng.chance(0.05) { 300 } else { 0 })
+
+    var wanted = plain.Printed { dots: [] }
+    if arrived == sent and (payload.is_empty() or number == expected) {
+      wanted = plain.print(payload, row_size, above)
+      if wanted.refusal is none {
+        above = wanted.dots.last_items(row_size)
+        expected = (number + 1) % 256
+      } else {
+        wanted.dots.clear()
+      }
+    }
+
+    var printed = plain.Printed { dots: [] }
+    device.receive(arrived)
+    answer = device.quiet(edit printed.dots) catch e {
+      printed.refusal = (e.reason.name, e.offset)
+      []
+    }
+
+    is_answered = not arrived.is_empty() and wanted.refusal is none
+    carried += arrived.size + answer.size
+    expect printed == wanted and device.bytes_on_line == carried
+    expect answer == if is_answered { [u8(expected), u8(255 - expected)] } else { [] }
+  }
+}
+
+// README.md warns of these three.
+
+test "four flipped bits can get past a frame's check" {
+  var device = CheckedPrinter(3), paper = List<u8>(), frame = plain_frame(0, [0x82, 0, 0, 0])
+  frame[3..6].copy_from([0x01, 0x10, 0x21])
+  device.receive(frame)
+  expect device.quiet(edit paper) == [1, 0xfe]
+  expect paper == [0x01, 0x10, 0x21]
+}
+
+test "the same bit flipped in both of an answer's bytes can confirm a dropped frame" {
+  var till = Sender(1), device = CheckedPrinter(1), paper = List<u8>()
+  _ = till.frame()
+  device.receive([0])
+  till.hear(device.quiet(edit paper).map(byte => byte ^ 1))
+  expect till.frame() is none
+}
+
+test "a printer that has restarted confirms frame 255 without printing it" {
+  var till = Sender(1), device = CheckedPrinter(1), paper = List<u8>()
+  for number in 0..=255 {
+    if number > 0 { till.add([7]) }
+    if number == 255 { device = CheckedPrinter(1) }
+    device.receive(till.frame() else [])
+    till.hear(device.quiet(edit paper))
+  }
+
+  expect till.confirmed_rows == 255 and paper.size == 254
+}
