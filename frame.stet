@@ -3,6 +3,7 @@
 //   a frame     the payload's length, the frame's number, the payload, and two bytes of check
 //   an answer   the number that the printer now expects, and 255 minus that
 
+import ./line_meaning { crc, crc_step, is_sound, payload_of }
 import ./packet { RowSize }
 
 pub const max_payload = 255
@@ -20,6 +21,8 @@ pub data Frame { number: u8, payload: [u8] }
 pub fn encode(number: u8, payload: [u8]) -> List<u8> {
   require payload.size <= max_payload
 
+  claim is_sound(result) and result[1] == number and payload_of(result) == payload
+
   var bytes: List<u8> = [u8(payload.size), number]
   bytes.extend(payload)
   bytes.put_be16(check_of(bytes))
@@ -28,6 +31,11 @@ pub fn encode(number: u8, payload: [u8]) -> List<u8> {
 
 // Returns none if the size or the check is wrong.
 pub fn decode(bytes: [u8]) -> Frame? {
+  claim (result is not none) == is_sound(bytes)
+  claim if result is some(found) {
+    found.number == bytes[1] and found.payload == payload_of(bytes)
+  }
+
   length = try bytes.first()
   if bytes.size != Int(length) + overhead { return none }
 
@@ -43,13 +51,22 @@ pub fn answer(expected: u8) -> List<u8> { [expected, 255 - expected] }
 // CRC-16/CCITT-FALSE. std's HighCrc gives the same, but nothing is proved of it, and the line
 // depends on every changed byte being caught.
 fn check_of(bytes: [u8]) -> u16 {
+  claim result == crc(bytes)
+
   var check: u16 = 0xffff
-  for byte in bytes { check = add_to_check(check, byte) }
+  for at, byte in bytes {
+    invariant check == crc(bytes[..at])
+
+    check = add_to_check(check, byte)
+  }
+
   check
 }
 
 // Divides by x^16 + x^12 + x^5 + 1, which is 0x1021, eight bits at once.
 fn add_to_check(check: u16, byte: u8) -> u16 {
+  claim result == crc_step(check, byte) by bits
+
   top = (check >> 8) ^ u16(byte)
   quotient = top ^ (top >> 4)
   (check <<% 8) ^ (quotient <<% 12) ^ (quotient <<% 5) ^ quotient

@@ -1,5 +1,8 @@
 // Laws about a packer and a printer together, which only proofs use.
 
+import ./frame
+import ./line_meaning { may_arrive_as }
+import ./proofs/damage { damage_shows }
 import ./proofs/joining { all_or_nothing, joined_prints }
 import ./rowpack { pack, Packer, PartialRow, Printer, Refused, RowSize, unpack }
 
@@ -50,4 +53,12 @@ pub fn print_joined(logo: [u8], body: [u8], row_size: RowSize) -> List<u8>
   (first, second) = (pack(logo, row_size), pack(body, row_size))
   proof joined_prints(first, logo, second, body, row_size)
   unpack(first + second, row_size)
+}
+
+// A frame that's lost, cut short or changed in one byte is never taken for a sound one.
+pub proof fn damage_is_caught(number: u8, payload: [u8], arrived: [u8]) {
+  require payload.size <= 255, may_arrive_as(frame.encode(number, payload), arrived)
+  claim (frame.decode(arrived) is not none) == (arrived == frame.encode(number, payload))
+
+  damage_shows(frame.encode(number, payload), arrived)
 }
