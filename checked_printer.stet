@@ -4,6 +4,8 @@
 must only panic explicitly
 
 import ./frame { CheckedRowSize, Frame }
+import ./line_meaning { following, is_sound, names, payload_of }
+import ./meaning { all_dots, first_fault, is_fault, is_line_time, is_valid }
 import ./printer { Baud, Printer, Refused }
 
 pub type CheckedPrinter {
@@ -17,20 +19,59 @@ pub type CheckedPrinter {
   // What has arrived since the last quiet, or none once that's more than any frame.
   arrived: List<u8>? = List<u8>(),
 
+  // All that has arrived since the last quiet, which only the claims keep.
+  since_quiet: ProofOnly<List<u8>> = proof_only([]),
+
   // Every byte received, and every byte of the answers.
   pub readonly bytes_on_line: Size = 0,
 }
+  // It holds one row and one frame's worth, however much arrives.
+  claim @decoder.width() == @row_size
+  claim if @arrived is some(bytes) {
+    bytes.size <= 259 and bytes == @since_quiet
+  } else {
+    @since_quiet.size > 259
+  }
+
+  // So the decoder's own count can't be the first to fill.
+  claim @decoder.bytes_received + @since_quiet.size <= @bytes_on_line
 
 pub fn CheckedPrinter.new(row_size: CheckedRowSize, baud: Baud = 9600) -> CheckedPrinter {
+  claim result.row_size == row_size and result.baud == baud and result.bytes_on_line == 0
+  claim result.expected == 0 and result.last_row().is_empty() and result.is_idle()
+
   CheckedPrinter { row_size, baud, decoder: Printer.new(row_size) }
 }
 
+pub spec fn CheckedPrinter.width(self) -> Int { @row_size }
+
+pub spec fn CheckedPrinter.expected_number(self) -> u8 { @expected }
+
+pub spec fn CheckedPrinter.is_idle(self) -> Bool { @since_quiet.is_empty() }
+
+// The row that the next one may copy from, which is empty if there's none.
+pub spec fn CheckedPrinter.last_row(self) -> [u8] { @decoder.last_row() }
+
 // How long the line has taken to carry every byte so far, in both directions.
-pub fn CheckedPrinter.time_on_line(self) -> Duration { printer.time_to_send(@bytes_on_line, @baud) }
+pub fn CheckedPrinter.time_on_line(self) -> Duration {
+  claim terminates
+  claim never panics
+  claim is_line_time(result, @bytes_on_line, @baud)
+
+  printer.time_to_send(@bytes_on_line, @baud)
+}
 
 // Takes the next bytes from the line, in a piece of any size. Nothing prints until it goes quiet.
 pub fn CheckedPrinter.receive(edit self, piece: [u8]) {
+  claim terminates
+  claim never panics except [count_is_full]
+  claim before count_is_full() { old @bytes_on_line + piece.size > 1 << 56 }
+  claim @since_quiet == old @since_quiet + piece
+  claim @bytes_on_line == old @bytes_on_line + piece.size and @baud == old @baud
+  claim identical(@decoder, old @decoder) and @expected == old @expected
+
   @count_bytes(piece.size)
+  @since_quiet = proof_only(@since_quiet + piece)
   edit arrived = @arrived else return
   if arrived.size + piece.size <= frame.max_size { arrived.extend(piece) } else { @arrived = none }
 }
@@ -40,6 +81,38 @@ pub fn CheckedPrinter.receive(edit self, piece: [u8]) {
 //
 // If the payload is refused, none of its rows have printed, and there's no answer.
 pub fn CheckedPrinter.quiet(edit self, edit paper: List<u8>) -> List<u8> fails Refused {
+  spec sent = old @since_quiet
+  spec payload = payload_of(sent)
+  spec has_above = not (old self).last_row().is_empty()
+  spec is_opening = is_sound(sent) and payload.is_empty()
+  spec is_due = is_sound(sent) and not payload.is_empty() and sent[1] == old @expected
+
+  claim terminates
+  claim never panics except [count_is_full]
+  claim before count_is_full() { old @bytes_on_line + 2 > 1 << 56 }
+  claim fails == (is_due and not is_valid(payload, 0, @row_size, has_above))
+  claim if fails Refused { reason, offset } {
+    is_fault(first_fault(payload, 0, @row_size, has_above), reason, offset)
+  }
+
+  claim if is_opening {
+    paper == old paper and @last_row().is_empty() and @expected == following(sent[1])
+  } else if is_due and succeeds {
+    paper == old paper + all_dots(payload, 0, (old @decoder).held_row(), has_above)
+      and @last_row() == paper.last_items(@row_size)
+      and @expected == following(sent[1])
+  } else {
+    paper == old paper and identical(@decoder, old @decoder) and @expected == old @expected
+  }
+
+  claim if succeeds {
+    if sent.is_empty() { result.is_empty() } else { names(result, @expected) }
+  }
+
+  claim @bytes_on_line == old @bytes_on_line + if fails or sent.is_empty() { 0 } else { 2 }
+  claim @is_idle() and @row_size == old @row_size and @baud == old @baud
+
+  @since_quiet = proof_only([])
   if replace(edit @arrived, List<u8>()) is some(bytes) {
     if bytes.is_empty() { return [] }
     if frame.decode(bytes) is some(sound) { @handle(sound, edit paper) }
@@ -51,6 +124,8 @@ pub fn CheckedPrinter.quiet(edit self, edit paper: List<u8>) -> List<u8> fails R
 }
 
 fn CheckedPrinter.handle(edit self, sound: Frame, edit paper: List<u8>) fails Refused {
+  proved require @is_idle() and @decoder.bytes_received + sound.payload.size <= @bytes_on_line
+
   if sound.payload.is_empty() {
     @decoder = Printer.new(@row_size)
   } else if sound.number == @expected {

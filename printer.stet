@@ -54,6 +54,9 @@ pub spec fn Printer.last_row(self) -> [u8] {
   if @has_row { @row } else { [] }
 }
 
+// The row that the next one is decoded on top of, even if it may not be copied.
+pub spec fn Printer.held_row(self) -> [u8] { @row }
+
 // How long the line has taken to carry every byte so far, including those of a refused stream.
 pub fn Printer.time_on_line(self) -> Duration {
   claim terminates
