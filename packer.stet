@@ -65,6 +65,11 @@ pub fn Packer.pack(edit self, dots: [u8], edit stream: List<u8>) fails PartialRo
     sends_best(stream[old stream.size..], dots, (old self).last_row(), @row_size)
   }
 
+  // The sender's proofs join these bytes to those of other calls.
+  claim if succeeds {
+    packs(stream[old stream.size..], dots, (old self).last_row(), @row_size)
+  }
+
   prove every bytes: List<u8> {
     if packs(bytes, dots, @last_row(), @row_size) {
       sends_best(bytes, dots, @last_row(), @row_size)

@@ -3,8 +3,13 @@
 // The answers come from outside, so every index and sum here has to be proved safe.
 must only panic explicitly
 
+part proofs/sender
+
 import ./frame { CheckedRowSize }
+import ./line_meaning { following, is_sound, names, payload_of }
 import ./packer { Packer, PartialRow }
+import ./proofs/fewest { no_header_beats, Pattern, pattern_of }
+import ./proofs/packing { add_rows, next_row, packs, row_before }
 
 const max_misses = 8
 
@@ -33,32 +38,112 @@ pub type Sender {
   // The number of the frame that's out, or else of the next one.
   number: u8 = 0,
   out: FrameOut? = none,
+  given_rows: Size = 0,
   pub readonly confirmed_rows: Size = 0,
+
+  // All the dots that it was ever given, which only the claims keep.
+  given: ProofOnly<List<u8>> = proof_only([]),
 }
+  claim @packer.width() == @row_size and @packer.last_row() == @given.last_items(@row_size)
+  claim @is_open or (@number == 0 and @confirmed_rows == 0)
+
+  // No row is lost. The confirmed ones come first, then the frame's, and then those that wait.
+  claim @given.size == @given_rows * @row_size and @given_rows == @framed_rows() + @waiting.size
+  claim are_rows(@waiting, @given, @row_size, @framed_rows())
+  claim if @out is some(out) {
+    is_sound(out.bytes)
+      and out.bytes[1] == @number
+      and packs_rows(payload_of(out.bytes), @given, @row_size, @confirmed_rows, @framed_rows())
+      and (out.rows > 0) == @is_open
+      and out.misses < 8
+  }
+
+spec fn Sender.framed_rows(self) -> Int { @confirmed_rows + (@out?.rows else 0) }
 
 pub fn Sender.new(row_size: CheckedRowSize) -> Sender {
+  claim result.row_size == row_size and result.given.is_empty()
+  claim not result.is_open and result.out is none
+
   Sender { row_size, packer: Packer.new(row_size) }
 }
 
 // How many rows are waiting, or in the frame that's out.
-pub fn Sender.unconfirmed_rows(self) -> Size { @waiting.size + (@out?.rows else 0) }
+pub fn Sender.unconfirmed_rows(self) -> Size {
+  claim never panics
+  claim (@confirmed_rows + result) * @row_size == @given.size
+
+  @given_rows - @confirmed_rows
+}
 
 // Adds any number of whole rows to those that are waiting. If it fails, nothing has changed.
 pub fn Sender.add(edit self, dots: [u8]) fails PartialRow {
+  claim terminates
+  claim never panics except [count_is_full]
+  claim before count_is_full() { old @given_rows + dots.size / old @row_size > 1 << 56 }
+  claim fails == (dots.size % @row_size != 0)
+  claim if fails PartialRow { extra_bytes } { extra_bytes == dots.size % @row_size }
+  claim if fails { identical(self, old self) } else { @given == old @given + dots }
+  claim @has_sent_same(old self)
+
   extra_bytes = dots.size % @row_size
   if extra_bytes > 0 { fail PartialRow { extra_bytes } }
 
   // The packer needs much more room than it fills, so each row is copied out of one list.
-  var packets = List<u8>()
-  for row in dots.chunks(@row_size) {
-    packets.clear()
-    @packer.pack(row, edit packets)
-    @waiting.push_back(packets)
+  var scratch = List<u8>()
+  row_size = @row_size
+  for row in 0..dots.size / row_size {
+    invariant @has_sent_same(old self) and @given_rows == old @given_rows + row
+    invariant row * row_size <= dots.size and @given == old @given + dots[..row * row_size]
+
+    @add_row(dots[row * row_size..(row + 1) * row_size], edit scratch)
   }
+}
+
+// Whether the two differ only in the rows that are waiting.
+spec fn Sender.has_sent_same(self, other: Sender) -> Bool {
+  @row_size == other.row_size
+    and @is_open == other.is_open
+    and @number == other.number
+    and identical(@out, other.out)
+    and @confirmed_rows == other.confirmed_rows
+}
+
+fn Sender.add_row(edit self, row: [u8], edit packets: List<u8>) fails PartialRow {
+  proved require row.size == @row_size
+
+  claim succeeds and @has_sent_same(old self)
+  claim @given == old @given + row and @given_rows == old @given_rows + 1
+
+  packets.clear()
+  @packer.pack(row, edit packets)
+  proof {
+    row_fits_frame(packets, row, @given.last_items(@row_size))
+    later_rows_are_ignored(@given, row, @row_size)
+  }
+
+  prove packs_rows(packets, @given + row, @row_size, @given_rows, @given_rows + 1)
+  @waiting.push_back(packets)
+  @given_rows = Size.of(@given_rows + 1) else count_is_full()
+  @given = proof_only(@given + row)
 }
 
 // Returns the bytes to send, which stay the same until they're confirmed, or none if all is sent.
 pub fn Sender.frame(edit self) -> List<u8>? {
+  claim terminates
+  claim never panics
+  claim (result is none) == (@is_open and @confirmed_rows == @given_rows)
+  claim if @out is some(out) { result == out.bytes } else { result is none }
+  claim identical(self, Sender { ..old self, waiting: @waiting, out: @out })
+  claim if old @out is not none { identical(self, old self) }
+
+  // A new frame has eight tries, and no room for the next row.
+  claim if old @out is none and @out is some(out) {
+    out.misses == 0
+      and (not @is_open
+        or @waiting.is_empty()
+        or payload_of(out.bytes).size + @waiting[0].size > 255)
+  }
+
   if @out is some(out) { return out.bytes }
   if @is_open and @waiting.is_empty() { return none }
 
@@ -66,8 +151,17 @@ pub fn Sender.frame(edit self) -> List<u8>? {
   while @is_open
       and @waiting.first() is some(row)
       and payload.size + row.size <= frame.max_payload {
+    invariant rows <= payload.size <= 255 and (@is_open or rows == 0)
+    invariant rows + @waiting.size == old @waiting.size and (rows > 0 or payload.is_empty())
+    invariant packs_rows(payload, @given, @row_size, @confirmed_rows, @confirmed_rows + rows)
+    invariant are_rows(@waiting, @given, @row_size, @confirmed_rows + rows)
+    decreases @waiting.size
+
+    proof one_more_row(payload, row, @given, @row_size, @confirmed_rows, @confirmed_rows + rows)
     payload.extend(row)
+    spec before = @waiting
     @waiting.pop_front()
+    prove every i in 0..@waiting.size { @waiting[i] == before[i + 1] }
     rows += 1
   }
 
@@ -79,11 +173,32 @@ pub fn Sender.frame(edit self) -> List<u8>? {
 // Takes all that came back after a frame was sent, which may be nothing. It fails on a frame's
 // eighth miss, and the till may then go on, with eight more tries.
 pub fn Sender.hear(edit self, answer: [u8]) fails NotConfirmed {
+  claim terminates
+  claim never panics
+  claim @given == old @given and @row_size == old @row_size
+  claim if fails NotConfirmed { confirmed_rows } { confirmed_rows == @confirmed_rows }
+  claim if old @out is some(sent) {
+    if names(answer, following(old @number)) {
+      succeeds
+        and @is_open
+        and @out is none
+        and @number == following(old @number)
+        and @confirmed_rows == old @confirmed_rows + sent.rows
+    } else {
+      fails == (sent.misses == 7) and identical(self, Sender {
+        ..old self,
+        out: FrameOut { ..sent, misses: (sent.misses + 1) % 8 },
+      })
+    }
+  } else {
+    succeeds and identical(self, old self)
+  }
+
   edit out = @out else return
-  following = frame.number_after(@number)
-  if answer == frame.answer(following) {
-    @confirmed_rows = Size.of(@confirmed_rows + out.rows) else count_is_full()
-    @number = following
+  next = frame.number_after(@number)
+  if answer == frame.answer(next) {
+    @confirmed_rows += out.rows
+    @number = next
     @is_open = true
     @out = none
   } else if out.misses + 1 < max_misses {
@@ -94,4 +209,4 @@ pub fn Sender.hear(edit self, answer: [u8]) fails NotConfirmed {
   }
 }
 
-fn count_is_full() -> never { panic("one sender has sent more than 2^56 rows") }
+fn count_is_full() -> never { panic("one sender has been given more than 2^56 rows") }

@@ -1,0 +1,56 @@
+part of sender
+
+// Whether the bytes are the packets for the rows numbered `from..to`, of all that were given.
+spec fn packs_rows(bytes: [u8], given: [u8], row_size: Int, from: Int, to: Int) -> Bool {
+  opaque
+
+  (start, end) = (from * row_size, to * row_size)
+  0 < row_size
+    and 0 <= start <= end <= given.size
+    and packs(bytes, given[start..end], row_before(given, [], row_size, start), row_size)
+}
+
+// Whether each item is the packets for one row, starting with the one numbered `first`.
+spec fn are_rows(waiting: Deque<List<u8>>, given: [u8], row_size: Int, first: Int) -> Bool {
+  every i in 0..waiting.size {
+    1 <= waiting[i].size <= 255
+      and packs_rows(waiting[i], given, row_size, first + i, first + i + 1)
+  }
+}
+
+proof fn later_rows_are_ignored(given: [u8], more: [u8], row_size: Int) {
+  claim every bytes: List<u8>, from: Int, to: Int {
+    if packs_rows(bytes, given, row_size, from, to) {
+      packs_rows(bytes, given + more, row_size, from, to)
+    }
+  }
+}
+
+proof fn one_more_row(bytes: [u8], row: [u8], given: [u8], row_size: Int, from: Int, to: Int) {
+  require packs_rows(bytes, given, row_size, from, to), packs_rows(row, given, row_size, to, to + 1)
+  claim packs_rows(bytes + row, given, row_size, from, to + 1)
+
+  (start, end) = (from * row_size, to * row_size)
+  above = row_before(given, [], row_size, start)
+  add_rows(bytes, row, given[start..], above, row_size, end - start, end - start + row_size)
+}
+
+// At worst, the widest row takes four literals.
+proof fn row_fits_frame(bytes: [u8], row: [u8], above: [u8]) {
+  require 1 <= row.size <= 250, packs(bytes, row, above, row.size)
+  claim 1 <= bytes.size <= 255
+
+  at_most_literals_from(pattern_of(row, above), 0)
+}
+
+proof fn at_most_literals_from(row: Pattern, at: Int) {
+  require 0 <= at <= row.size()
+  decreases row.size() - at
+  claim row.fewest(at) <= row.size() - at + (row.size() - at + 63) / 64
+
+  if at < row.size() {
+    count = min(row.size() - at, 64)
+    no_header_beats(row, at, u8(127 + count))
+    at_most_literals_from(row, at + count)
+  }
+}
