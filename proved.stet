@@ -1,10 +1,13 @@
 // Laws about a packer and a printer together, which only proofs use.
 
 import ./frame
-import ./line_meaning { may_arrive_as }
+import ./line_meaning { following, may_arrive_as, names }
 import ./proofs/damage { damage_shows }
 import ./proofs/joining { all_or_nothing, joined_prints }
-import ./rowpack { pack, Packer, PartialRow, Printer, Refused, RowSize, unpack }
+import ./rowpack {
+  CheckedPrinter, CheckedRowSize, NotConfirmed, Sender, pack, Packer, PartialRow, Printer, Refused,
+  RowSize, unpack,
+}
 
 // Whether the printer has the row that the packer may copy from. A new packer needs none, so it's
 // in step with any printer of its width, even one that has just refused a stream.
@@ -62,3 +65,98 @@ pub proof fn damage_is_caught(number: u8, payload: [u8], arrived: [u8]) {
 
   damage_shows(frame.encode(number, payload), arrived)
 }
+
+// Whether the two ends of a checked line agree with each other and with the paper, which held
+// `earlier` before this sender began. The printer is a frame ahead when its answer hasn't got back.
+pub spec fn are_linked(till: Sender, device: CheckedPrinter, paper: [u8], earlier: [u8]) -> Bool {
+  if till.width() != device.width() or not device.is_idle() { return false }
+  if not till.has_opened() { return paper == earlier }
+
+  is_ahead = till.has_frame_out() and device.expected_number() == following(till.frame_number())
+  printed = if is_ahead { till.framed_dots() } else { till.confirmed_dots() }
+  (is_ahead or device.expected_number() == till.frame_number())
+    and paper == earlier + printed
+    and (printed.is_empty() or device.last_row() == printed.last_items(till.width()))
+}
+
+// While they're linked, the paper has gained exactly the first rows that the sender was given,
+// including every confirmed one. The next three laws say that they start linked, and stay so.
+pub proof fn paper_is_right(till: Sender, device: CheckedPrinter, paper: [u8], earlier: [u8]) {
+  require are_linked(till, device, paper, earlier)
+
+  claim earlier.is_prefix_of(paper) and paper[earlier.size..].is_prefix_of(till.given_dots())
+  claim (paper.size - earlier.size) % till.width() == 0
+  claim paper.size - earlier.size >= till.confirmed_rows * till.width()
+}
+
+// The printer may be new, or have been left at any point by another till.
+pub fn start_till(row_size: CheckedRowSize, device: CheckedPrinter, paper: [u8]) -> Sender {
+  proved require device.width() == row_size and device.is_idle()
+  claim are_linked(result, device, paper, paper) and result.given_dots().is_empty()
+
+  Sender.new(row_size)
+}
+
+pub fn give(edit till: Sender, dots: [u8], device: CheckedPrinter, paper: [u8], earlier: [u8]) {
+  proved require are_linked(till, device, paper, earlier)
+  claim are_linked(till, device, paper, earlier)
+
+  till.add(dots) catch PartialRow(_) {}
+}
+
+// One turn of the till's loop, in which the printer gets `arrived`, and the sender is given `more`
+// dots before it hears `heard`. Returns none if there's no frame to send.
+pub fn exchange(
+  edit till: Sender,
+  edit device: CheckedPrinter,
+  arrived: [u8],
+  more: [u8],
+  heard: [u8],
+  edit paper: List<u8>,
+  earlier: [u8],
+) -> Turn? {
+  proved require are_linked(till, device, paper, earlier)
+
+  claim if result is none {
+    are_linked(till, device, paper, earlier) and paper == earlier + till.given_dots()
+  }
+
+  claim if result is some(turn)
+      and may_arrive_as(turn.frame, arrived)
+      and may_arrive_as(turn.answer, heard) {
+    not turn.was_refused and are_linked(till, device, paper, earlier)
+  }
+
+  // A turn with no damage always confirms its frame.
+  claim if result is some(turn) and arrived == turn.frame and heard == turn.answer {
+    till.has_opened()
+      and not till.has_frame_out()
+      and (not (old till).has_opened() or till.confirmed_rows > old till.confirmed_rows)
+  }
+
+  var turn = Turn { frame: try till.frame() }
+  spec is_fair = may_arrive_as(turn.frame, arrived)
+  proof {
+    if is_fair { damage_shows(turn.frame, arrived) }
+  }
+
+  device.receive(arrived)
+  turn.answer = device.quiet(edit paper) catch Refused(_) {
+    turn.was_refused = true
+    []
+  }
+
+  prove if is_fair { not turn.was_refused }
+  prove if is_fair { are_linked(till, device, paper, earlier) }
+  till.add(more) catch PartialRow(_) {}
+  prove if is_fair { are_linked(till, device, paper, earlier) }
+  prove if may_arrive_as(turn.answer, heard) and names(heard, following(till.frame_number())) {
+    device.expected_number() == following(till.frame_number())
+  }
+
+  till.hear(heard) catch NotConfirmed(_) {}
+  turn
+}
+
+// What each end sent in one turn.
+pub data Turn { frame: List<u8>, answer: List<u8> = [], was_refused: Bool = false }

@@ -7,9 +7,11 @@ part proofs/sender
 
 import ./frame { CheckedRowSize }
 import ./line_meaning { following, is_sound, names, payload_of }
+import ./meaning { sends_best }
 import ./packer { Packer, PartialRow }
 import ./proofs/fewest { no_header_beats, Pattern, pattern_of }
 import ./proofs/packing { add_rows, next_row, packs, row_before }
+import ./proofs/round_trip { packed_is_best }
 
 const max_misses = 8
 
@@ -59,6 +61,16 @@ pub type Sender {
   }
 
 spec fn Sender.framed_rows(self) -> Int { @confirmed_rows + (@out?.rows else 0) }
+
+pub spec fn Sender.width(self) -> Int { @row_size }
+pub spec fn Sender.has_opened(self) -> Bool { @is_open }
+pub spec fn Sender.has_frame_out(self) -> Bool { @out is not none }
+pub spec fn Sender.frame_number(self) -> u8 { @number }
+pub spec fn Sender.given_dots(self) -> [u8] { @given }
+pub spec fn Sender.confirmed_dots(self) -> [u8] { @given.first_items(@confirmed_rows * @row_size) }
+
+// The confirmed rows, and those of the frame that's out.
+pub spec fn Sender.framed_dots(self) -> [u8] { @given.first_items(@framed_rows() * @row_size) }
 
 pub fn Sender.new(row_size: CheckedRowSize) -> Sender {
   claim result.row_size == row_size and result.given.is_empty()
@@ -135,6 +147,18 @@ pub fn Sender.frame(edit self) -> List<u8>? {
   claim if @out is some(out) { result == out.bytes } else { result is none }
   claim identical(self, Sender { ..old self, waiting: @waiting, out: @out })
   claim if old @out is not none { identical(self, old self) }
+
+  // The payload is a shortest stream for the frame's rows, under the last confirmed one.
+  claim if result is some(sent) {
+    confirmed = @confirmed_dots()
+    dots = @framed_dots()[confirmed.size..]
+    sends_best(payload_of(sent), dots, confirmed.last_items(@row_size), @row_size)
+      and payload_of(sent).is_empty() == not @is_open
+  } by {
+    if @out is some(last) {
+      rows_are_best(payload_of(last.bytes), @given, @row_size, @confirmed_rows, @framed_rows())
+    }
+  }
 
   // A new frame has eight tries, and no room for the next row.
   claim if old @out is none and @out is some(out) {

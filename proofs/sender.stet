@@ -35,6 +35,27 @@ proof fn one_more_row(bytes: [u8], row: [u8], given: [u8], row_size: Int, from: 
   add_rows(bytes, row, given[start..], above, row_size, end - start, end - start + row_size)
 }
 
+proof fn rows_are_best(bytes: [u8], given: [u8], row_size: Int, from: Int, to: Int) {
+  require packs_rows(bytes, given, row_size, from, to)
+
+  spec start = from * row_size
+  claim sends_best(
+    bytes,
+    given[start..to * row_size],
+    given[..start].last_items(row_size),
+    row_size,
+  )
+  claim bytes.is_empty() == (from == to)
+
+  prove row_before(given, [], row_size, start) == given[..start].last_items(row_size)
+  packed_is_best(
+    bytes,
+    given[start..to * row_size],
+    row_before(given, [], row_size, start),
+    row_size,
+  )
+}
+
 // At worst, the widest row takes four literals.
 proof fn row_fits_frame(bytes: [u8], row: [u8], above: [u8]) {
   require 1 <= row.size <= 250, packs(bytes, row, above, row.size)
