@@ -54,11 +54,7 @@ fn check_of(bytes: [u8]) -> u16 {
   claim result == crc(bytes)
 
   var check: u16 = 0xffff
-  for at, byte in bytes {
-    invariant check == crc(bytes[..at])
-
-    check = add_to_check(check, byte)
-  }
+  for byte in bytes { check = add_to_check(check, byte) }
 
   check
 }

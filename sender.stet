@@ -104,9 +104,6 @@ pub fn Sender.add(edit self, dots: [u8]) fails PartialRow {
   var scratch = List<u8>()
   row_size = @row_size
   for row in 0..dots.size / row_size {
-    invariant @has_sent_same(old self) and @given_rows == old @given_rows + row
-    invariant row * row_size <= dots.size and @given == old @given + dots[..row * row_size]
-
     @add_row(dots[row * row_size..(row + 1) * row_size], edit scratch)
   }
 }
@@ -177,6 +174,8 @@ pub fn Sender.frame(edit self) -> List<u8>? {
       and payload.size + row.size <= frame.max_payload {
     invariant rows <= payload.size <= 255 and (@is_open or rows == 0)
     invariant rows + @waiting.size == old @waiting.size and (rows > 0 or payload.is_empty())
+
+    // The payload has the rows that follow the confirmed ones, and the rest still wait in order.
     invariant packs_rows(payload, @given, @row_size, @confirmed_rows, @confirmed_rows + rows)
     invariant are_rows(@waiting, @given, @row_size, @confirmed_rows + rows)
     decreases @waiting.size

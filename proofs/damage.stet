@@ -18,11 +18,7 @@ proof fn change_shows(sent: [u8], arrived: [u8], at: Int) {
   claim not is_sound(arrived)
 
   end = sent.size - 2
-  if at < end {
-    crc_changes(sent[..end], arrived[..end], at)
-  } else {
-    prove sent[..end] == arrived[..end]
-  }
+  if at < end { crc_changes(sent[..end], arrived[..end], at) }
 }
 
 // The registers part at the changed byte, and no later byte brings them together again.
@@ -41,7 +37,6 @@ proof fn step_keeps_apart(register: u16, byte: u8, other_register: u16, other_by
   claim crc_step(register, byte) != crc_step(other_register, other_byte)
 
   (a, b) = (register ^ (u16(byte) <<% 8), other_register ^ (u16(other_byte) <<% 8))
-  prove a != b by bits
   shifts_keep_apart(a, b)
   shifts_keep_apart(shift_four(a), shift_four(b))
 }

@@ -47,7 +47,6 @@ proof fn rows_are_best(bytes: [u8], given: [u8], row_size: Int, from: Int, to: I
   )
   claim bytes.is_empty() == (from == to)
 
-  prove row_before(given, [], row_size, start) == given[..start].last_items(row_size)
   packed_is_best(
     bytes,
     given[start..to * row_size],
