@@ -5,8 +5,8 @@ import ./line_meaning { following, may_arrive_as, names }
 import ./proofs/damage { damage_shows }
 import ./proofs/joining { all_or_nothing, joined_prints }
 import ./rowpack {
-  CheckedPrinter, CheckedRowSize, NotConfirmed, Sender, pack, Packer, PartialRow, Printer, Refused,
-  RowSize, unpack,
+  CheckedPrinter, CheckedRowSize, NotConfirmed, pack, Packer, PartialRow, Printer, Refused, RowSize,
+  Sender, unpack,
 }
 
 // Whether the printer has the row that the packer may copy from. A new packer needs none, so it's
@@ -89,7 +89,7 @@ pub proof fn paper_is_right(till: Sender, device: CheckedPrinter, paper: [u8], e
   claim paper.size - earlier.size >= till.confirmed_rows * till.width()
 }
 
-// The printer may be new, or have been left at any point by another till.
+// The printer may be new, or have been left after any quiet by another till.
 pub fn start_till(row_size: CheckedRowSize, device: CheckedPrinter, paper: [u8]) -> Sender {
   proved require device.width() == row_size and device.is_idle()
   claim are_linked(result, device, paper, paper) and result.given_dots().is_empty()

@@ -10,7 +10,7 @@ import ./line_meaning { following, is_sound, names, payload_of }
 import ./meaning { sends_best }
 import ./packer { Packer, PartialRow }
 import ./proofs/fewest { no_header_beats, Pattern, pattern_of }
-import ./proofs/packing { add_rows, next_row, packs, row_before }
+import ./proofs/packing { add_rows, packs, row_before }
 import ./proofs/round_trip { packed_is_best }
 
 const max_misses = 8
