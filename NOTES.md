@@ -1,7 +1,7 @@
 # Notes
 
 ## Open questions
-- What should happen if a checked printer restarts in the middle of a receipt? Only a till's restart is provided for. A restarted printer expects number 0 and a sender opens the line only once, so its frames miss until the till makes a new Sender. Worse, if the frame that's out has number 255, the answer `00 ff` confirms it though it was dropped. Mending that would take a change to the answers.
+- What should happen if a checked printer restarts in the middle of a receipt? Only a till's restart is provided for. A restarted printer expects number 0 and a sender opens the line only once, so its frames nearly always miss until the till makes a new Sender. Worse, if the frame that's out has number 255, the answer `00 ff` confirms it though it was dropped. Mending that would take a change to the answers.
 - What should a till resend if it gives up on a Sender and makes a new one? The frame that was out may have printed, with only its answers lost. Giving the new Sender every unconfirmed row would then print that frame's rows twice. Going on with the same Sender is safe.
 
 ## Rules that must always hold

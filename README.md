@@ -1,5 +1,5 @@
 # rowpack
-Shrinks rows of dots for a receipt printer on a slow serial line. Each row is sent as the cheapest mix of three kinds of packet: literal bytes, one byte repeated, and a stretch copied from the row above. The package also has a simulated printer, which decodes the stream while remembering only the previous row, and reports the time spent on the line.
+Shrinks rows of dots for a receipt printer on a slow serial line. Each row is sent as the cheapest mix of three kinds of packet: literal bytes, one byte repeated, and a stretch copied from the row above. The package also has a simulated printer, which decodes the stream while remembering only the previous row, and reports the time spent on the line. For a line that loses or damages bytes, it has a sender and a checked printer.
 
 ## Using it
 Add it to a Stet program with `stet add PATH/TO/THIS/FOLDER till/rowpack`.
@@ -31,17 +31,70 @@ This prints `8 bytes in 8.334ms, same dots: true`.
 
 A printer reserves memory for a whole row as it's made, so check a row size that comes from outside before you give it to `Printer.new` or `unpack`.
 
+## A checked line
+A `Sender` puts packed rows in numbered frames, and gives each one again until a `CheckedPrinter` confirms it. This is a till's sending loop:
+
+```stet
+import till/rowpack
+
+fn main() {
+  dots: List<u8> = [0xff, 0xff, 0xff, 0xff, 0x80, 0x18, 0x18, 0x01, 0x80, 0x18, 0x18, 0x01]
+  var sender = rowpack.Sender.new(4)
+  var printer = rowpack.CheckedPrinter.new(4, baud: 9600), paper = List<u8>()
+
+  sender.add(dots)
+  while sender.frame() is some(frame) {
+    // A real till writes the frame to its port, and reads whatever comes back before a timeout.
+    printer.receive(frame)
+    answer = printer.quiet(edit paper)
+
+    sender.hear(answer) catch e {
+      // Nothing is lost. To go on, run this loop again with the same sender.
+      Log.line("check the printer's cable: {e}")
+      break
+    }
+  }
+
+  Console.print("{sender.confirmed_rows} rows in {printer.time_on_line()}")
+}
+```
+
+This prints `3 rows in 20.834ms`.
+
+| Call | What it does |
+|-|-|
+| `Sender.new(row_size)`, `CheckedPrinter.new(row_size, baud)` | Make the two ends, for rows of 1 to 250 bytes. Any other size panics, so test one from outside with `CheckedRowSize.of`. |
+| `sender.add(dots)` | Takes more rows, at any time. It fails with `PartialRow` if bytes are left over, and then takes none. |
+| `sender.frame()` | Returns the bytes to send, or none once every row is confirmed. The first frame is empty, and opens the line. Each later one is filled when it's first asked for, with as many rows as fit. |
+| `sender.hear(answer)` | Takes all that came back, which may be nothing. Anything but the confirming answer is a miss, and every eighth miss of one frame fails with `NotConfirmed`. |
+| `sender.confirmed_rows`, `sender.unconfirmed_rows()` | How many rows are known to have printed, and how many aren't yet. |
+| `printer.receive(piece)` | Takes bytes from the line, in pieces of any size. |
+| `printer.quiet(edit paper)` | Says that the line has gone quiet, which ends a frame. It prints that frame if it's sound and expected, and returns the answer, which is empty if nothing had arrived. If the payload breaks the packet format, it prints nothing and fails with `Refused`, whose offset is within the payload. |
+| `printer.time_on_line()`, `printer.bytes_on_line` | The time and the count of every byte received and every answer's bytes. They leave out bytes that never arrived, and the waits for a quiet. |
+
+A frame is its payload's length (one byte), its number (one byte), up to 255 bytes of whole packed rows, and the CRC-16/CCITT-FALSE of all those (two bytes, high first). Numbers count from 0, and 0 follows 255. An answer is the number that the printer now expects, and 255 minus that. An empty frame makes the printer forget its row above and expect the following number, so a till that restarts only needs a new Sender.
+
+### What the check can miss
+A frame or an answer that's lost, cut short or changed in one byte does no harm. Worse damage can get through:
+- **A frame with two or more changed bytes** passes about once in 65,536 times, if the damage is random. It can then print wrong dots, which later rows may copy, and still be confirmed. Four flipped bits can be enough. The same goes for babble of just the right size, and for a frame that's cut short and also has its length changed to match.
+- **An answer with both bytes changed** can name another number, if the same bits flip in each. That can confirm a frame that never printed, so its rows are missing.
+- **Deliberate changes,** since anyone can work out a CRC.
+
+Nor does anything check that both ends have the same row size, or that the printer hasn't restarted. NOTES.md says what a restart can lose or repeat.
+
 ## The demo
-It makes up a receipt with a logo, lettering and a bar code, and sends it to the printer. Given a file's name, it saves the printed receipt there as a picture.
+It makes up a receipt with a logo, lettering and a bar code, and sends it to the printer. Then it sends it over a checked line, once clean and once with a fifth of the frames and answers damaged. Given a file's name, it saves the printed receipt there as a picture.
 
     $ stet build demo/main.stet -o tmp/demo
     $ tmp/demo tmp/receipt.pbm
     Printed 549 rows of 384 dots at 9600 baud.
-    unpacked  26,352 bytes  27.4 s
-    packed     4,898 bytes   5.1 s
+    unpacked        26,352 bytes  27.4 s
+    packed           4,898 bytes   5.1 s
+    checked, clean   5,023 bytes   5.2 s
+    checked, noisy   5,858 bytes   6.1 s
 
 ## The format
-A row is a series of packets that fill it exactly, and rows follow each other with nothing between them. Both ends have to know the row's size. There's no checksum, so a flipped bit can print wrong dots.
+A row is a series of packets that fill it exactly, and rows follow each other with nothing between them. Both ends have to know the row's size. A plain stream has no checksum, so a flipped bit can print wrong dots unless it's sent over a checked line.
 
 | Header | Followed by | Stands for |
 |-|-|-|
@@ -71,6 +124,8 @@ Rows of up to 1,024 dots are searched and decoded by vector code, with at most a
 
 Wider rows are searched a position at a time, at up to about 15 ns a byte, so the time is in proportion to the bytes however wide they are. test/full_size.stet times those, and noise and other hard cases.
 
+A hundred thousand rows of receipts cross a checked line in about 50 ms of the processor's time, and as many of the widest and hardest rows in about a second.
+
 ## What's proved
 These hold for every input and every width of row, in the vector code as well as the plain code.
 
@@ -89,12 +144,21 @@ These hold for every input and every width of row, in the vector code as well as
 
 `pack`, `Packer.pack`, `unpack`, `print`, `time_on_line` and `time_to_send` always end. They never panic, unless memory runs out or one printer has been sent more than 2^56 bytes. The build still checks some indexes and sums at run time, but those checks can't fail.
 
+**The checked line,** for rows of 1 to 250 bytes
+- **While each frame and answer arrives intact, lost, cut short or with one byte changed, the paper gains exactly the first rows given to the sender, including every confirmed one.** When there's no frame left, it has them all. That holds after every turn of a loop like the one above, which has one quiet and one answer for each sending, whenever the rows are added. The printer may have served another till, up to a quiet (proved.stet).
+- In such a run, a turn with no damage always confirms its frame.
+- Each payload is a shortest stream for its rows. The first frame is empty, a later one leaves out no waiting row that would fit next, and each stays the same until it's confirmed.
+- Only the exact answer confirms a frame. `hear` fails on just every eighth miss, and a miss changes nothing else. `add` fails exactly when the dots aren't whole rows, and then changes nothing.
+- Whatever arrives, the checked printer keeps at most 259 bytes of it. It prints exactly the frames that are sound, expected and follow the packet format. A refusal has the payload's first fault. A frame that's dropped or refused leaves the paper, the row above and the expected number alone.
+- An answer names the number that's expected, and the time is that of every byte received or answered.
+- `add`, `frame`, `hear`, `receive`, `quiet` and `time_on_line` always end. They never panic, unless memory runs out or a count of rows or bytes passes 2^56.
+
 ### Where the proofs stop
-The claims are stated against meaning.stet, a separate statement of the format that shares no code with the packer or the printer. That it says what this page says is for a reader to check, with the help of the tests that are worked by hand. The proofs take the compiler and std on trust, including the vector instructions that the loops become. Nothing is proved of the demo or the benchmark.
+The claims are stated against meaning.stet and line_meaning.stet, separate statements of the formats that share no code with what they judge. That they say what this page says is for a reader to check, with the help of the tests that are worked by hand. The proofs take the compiler and std on trust, including the vector instructions that the loops become. Nothing is proved of the demo or the benchmark.
 
 A program that imports the package proves some of its helpers' claims again, which adds about half a minute to that program's first `stet prove`.
 
-You needn't read proofs/ to rely on the claims. If you change the packer, this is where its argument is:
+You needn't read proofs/ to rely on the claims. If you change the packer or the checked line, this is where the argument is:
 
 | In proofs/ | What it shows |
 |-|-|
@@ -104,11 +168,14 @@ You needn't read proofs/ to rely on the claims. If you change the packer, this i
 | layout.stet, packing.stet, batch_rows.stet | What it takes for a plan, a row's bytes and a batch's bytes to be right. |
 | round_trip.stet | Such bytes print the dots, and no fewer do. |
 | joining.stet | What they print after another stream, or after a refusal. |
+| damage.stet | A frame's size and check show any cut, and any one changed byte. |
+| sender.stet | Every row fits in a frame, and rows that were packed singly join into a payload. |
 
 ## What's only tested
 - **Which of several equally short encodings is sent,** and so that packing a row at a time gives the very same bytes as packing all at once. Every pattern of up to seven bytes, drawn rows of up to 140, and receipts are compared byte for byte with a plain packer. So is one Packer that's given a mix of single rows and batches.
+- **That a sender's payloads are together the very bytes that `pack` gives,** which rests on the same choice. tests/noisy_line.tests compares them on drawn rows, and test/full_size.stet on a hundred thousand.
 - **The real vector instructions.** test/real_vectors.stet compares them with a plain packer and a plain printer. Each printer gets several long streams in turn, which no packer would write, and some are cut or damaged. test/without_avx512.sh does the same without AVX-512. The AVX-512 versions are only tried on a processor that has it.
-- **The speed.** test/full_size.stet fails if a hundred thousand rows take more than five seconds to pack, whole or a row at a time.
+- **The speed.** test/full_size.stet fails if a hundred thousand rows take more than five seconds to pack or to cross a checked line, whole or a row at a time.
 - The wording of the failures' messages.
 
 Tests that don't rest on meaning.stet also check the two main rules. For instance, every row of up to seven bytes of two values, under every such row, is compared with every possible series of packets.
