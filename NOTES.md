@@ -1,8 +1,7 @@
 # Notes
 
 ## Open questions
-- What should happen if a checked printer restarts in the middle of a receipt? Only a till's restart is provided for. A restarted printer expects number 0 and a sender opens the line only once, so its frames nearly always miss until the till makes a new Sender. Worse, if the frame that's out has number 255, the answer `00 ff` confirms it though it was dropped. Mending that would take a change to the answers.
-- What should a till resend if it gives up on a Sender and makes a new one? The frame that was out may have printed, with only its answers lost. Giving the new Sender every unconfirmed row would then print that frame's rows twice. Going on with the same Sender is safe.
+- Is it acceptable that one frame of a cancelled receipt still prints? The ticket says that cancelling takes back the unconfirmed rows, but for those of a frame that's out, that would break rules 7 and 8. The frame may have printed, with only its answer lost. The paper would then hold rows that count as never given, and the printer would take the next receipt's first frame for a repeat, and confirm it without printing it. So that frame stays (rule 11), which is at most 255 rows, and 0.27 s for each sending at 9600 baud. Dropping it where it hasn't printed would take asking the printer, and cancelling may add nothing to the line.
 
 ## Rules that must always hold
 1. The printer ends up with exactly the dots that the till gave the packer.
@@ -10,11 +9,14 @@
 3. A packet that's cut short, or that runs past the row's end, is refused, and no part of its row is printed.
 4. No bytes on the line can crash either printer or the sender, and the plain printer accepts every stream that follows the format.
 5. The time that a printer reports is what the line takes to carry every byte that it received, and every byte of its answers.
-6. A hundred thousand rows, each a few hundred dots wide, pack in seconds. They cross a checked line in seconds too, whether they're given at once or singly.
+6. A hundred thousand rows, each a few hundred dots wide, pack in seconds. They cross a checked line, or are given and cancelled, in seconds too, whether they're given at once or singly.
 7. While each frame and answer arrives intact, lost, cut short or with one byte changed, the paper holds exactly the first rows given to the sender, in order, each once, including every confirmed row.
 8. A sender's payloads, each taken once, are together exactly the bytes that `pack` gives for the same rows.
 9. However much arrives, a checked printer holds only one frame's worth, besides its previous row.
 10. A frame that's dropped or refused prints nothing, and leaves the row above and the expected number alone.
+11. Cancelling never fails, and takes back every unconfirmed row but those of a frame that's out. Rows that are taken back count as never given, in rules 7 and 8 too.
+12. A sender's confirmed and unconfirmed rows add up to the rows given, less those that it said it took back.
+13. Cancelling adds nothing to the line. A sender opens the line just once, and its numbers carry on.
 
 ## Other rules
 - Nothing lies above a first row, so it never copies.
@@ -22,4 +24,5 @@
 - A packet that both runs past its row's end and is cut short is refused as `:past_row_end`.
 - Every byte of a refused stream counts toward the time on the line, including those after the bad packet.
 - A frame is out from when it's first asked for until it's confirmed, even after its eighth miss. Every answer in that time counts, whether or not the till has asked for the frame again.
+- Cancelling doesn't change how many tries are left to the frame that's out.
 - A sound frame that has anything before or after it, with no quiet between, has the wrong size and is dropped.
