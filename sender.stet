@@ -24,6 +24,9 @@ pub NotConfirmed is Shown {
   }
 }
 
+// Rows that are waiting to go in one frame. `end` counts them and all the rows before them.
+type Payload { packets: List<u8>, end: Size }
+
 // A frame that the till has asked for, and the printer hasn't confirmed.
 type FrameOut { bytes: List<u8>, rows: Size, misses: Size = 0 }
 
@@ -31,8 +34,8 @@ pub type Sender {
   row_size: CheckedRowSize,
   packer: Packer,
 
-  // The packets of each row that isn't in a frame yet.
-  waiting: Deque<List<u8>> = Deque(),
+  // The rows that aren't in a frame yet. Only the last payload can still gain any.
+  waiting: Deque<Payload> = Deque(),
 
   // Whether the empty frame that comes first has been confirmed.
   is_open: Bool = false,
@@ -50,8 +53,9 @@ pub type Sender {
   claim @is_open or (@number == 0 and @confirmed_rows == 0)
 
   // No row is lost. The confirmed ones come first, then the frame's, and then those that wait.
-  claim @given.size == @given_rows * @row_size and @given_rows == @framed_rows() + @waiting.size
-  claim are_rows(@waiting, @given, @row_size, @framed_rows())
+  claim @given.size == @given_rows * @row_size
+  claim @given_rows == start_of(@waiting, @waiting.size, @framed_rows())
+  claim are_payloads(@waiting, @given, @row_size, @framed_rows())
   claim if @out is some(out) {
     is_sound(out.bytes)
       and out.bytes[1] == @number
@@ -131,8 +135,17 @@ fn Sender.add_row(edit self, row: [u8], edit packets: List<u8>) fails PartialRow
   }
 
   prove packs_rows(packets, @given + row, @row_size, @given_rows, @given_rows + 1)
-  @waiting.push_back(packets)
-  @given_rows = Size.of(@given_rows + 1) else count_is_full()
+  end = Size.of(@given_rows + 1) else count_is_full()
+  if edit @waiting.last() is some(last) and last.packets.size + packets.size <= frame.max_payload {
+    spec start = start_of(old @waiting, old @waiting.size - 1, (old self).framed_rows())
+    proof one_more_row(last.packets, packets, @given + row, @row_size, start, @given_rows)
+    last.packets.extend(packets)
+    last.end = end
+  } else {
+    @waiting.push_back(Payload { packets, end })
+  }
+
+  @given_rows = end
   @given = proof_only(@given + row)
 }
 
@@ -161,35 +174,15 @@ pub fn Sender.frame(edit self) -> List<u8>? {
   claim if old @out is none and @out is some(out) {
     out.misses == 0
       and (not @is_open
-        or @waiting.is_empty()
-        or payload_of(out.bytes).size + @waiting[0].size > 255)
+        or @framed_rows() == @given_rows
+        or payload_of(out.bytes).size + row_cost(@given, @row_size, @framed_rows()) > 255)
   }
 
   if @out is some(out) { return out.bytes }
-  if @is_open and @waiting.is_empty() { return none }
 
-  var payload = List<u8>(), rows: Size = 0
-  while @is_open
-      and @waiting.first() is some(row)
-      and payload.size + row.size <= frame.max_payload {
-    invariant rows <= payload.size <= 255 and (@is_open or rows == 0)
-    invariant rows + @waiting.size == old @waiting.size and (rows > 0 or payload.is_empty())
-
-    // The payload has the rows that follow the confirmed ones, and the rest still wait in order.
-    invariant packs_rows(payload, @given, @row_size, @confirmed_rows, @confirmed_rows + rows)
-    invariant are_rows(@waiting, @given, @row_size, @confirmed_rows + rows)
-    decreases @waiting.size
-
-    proof one_more_row(payload, row, @given, @row_size, @confirmed_rows, @confirmed_rows + rows)
-    payload.extend(row)
-    spec before = @waiting
-    @waiting.pop_front()
-    prove every i in 0..@waiting.size { @waiting[i] == before[i + 1] }
-    rows += 1
-  }
-
-  bytes = frame.encode(@number, payload)
-  @out = FrameOut { bytes, rows }
+  payload = if @is_open { try @waiting.pop_front() } else { Payload { packets: [], end: 0 } }
+  bytes = frame.encode(@number, payload.packets)
+  @out = FrameOut { bytes, rows: payload.end - @confirmed_rows }
   bytes
 }
 

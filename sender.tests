@@ -68,3 +68,13 @@ test "the opening frame can run out of tries too" {
   expect till.hear([]) fails NotConfirmed { confirmed_rows: 0 }
   expect till.frame() == frame.encode(0, [])
 }
+
+test "a frame is full once the next row doesn't fit, even if a later one would" {
+  var till = opened(100)
+  (rising, falling) = (List.filled_by(100, at => u8(at)), List.filled_by(100, at => u8(200 - at)))
+  till.add(rising + falling + rising + rising)
+  expect till.frame()?.size == 4 + 102 + 102
+  till.add(falling)
+  till.hear([2, 0xfd])
+  expect till.frame()?.size == 4 + 102 + 1 + 102
+}

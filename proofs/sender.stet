@@ -10,11 +10,29 @@ spec fn packs_rows(bytes: [u8], given: [u8], row_size: Int, from: Int, to: Int) 
     and packs(bytes, given[start..end], row_before(given, [], row_size, start), row_size)
 }
 
-// Whether each item is the packets for one row, starting with the one numbered `first`.
-spec fn are_rows(waiting: Deque<List<u8>>, given: [u8], row_size: Int, first: Int) -> Bool {
+// The fewest bytes that the row with this number can take, or 0 if there's no such row.
+spec fn row_cost(given: [u8], row_size: Int, row: Int) -> Int {
+  opaque
+
+  start = row * row_size
+  if not (0 <= start < start + row_size <= given.size) { return 0 }
+  pattern_of(given[start..start + row_size], row_before(given, [], row_size, start)).fewest(0)
+}
+
+// How many rows come before the payload at `at`, where `first` come before them all.
+spec fn start_of(waiting: Deque<Payload>, at: Int, first: Int) -> Int {
+  if 0 < at <= waiting.size { waiting[at - 1].end } else { first }
+}
+
+// Whether the payloads hold the rows in order from the one numbered `first`, and each but the last
+// has no room for the next row.
+spec fn are_payloads(waiting: Deque<Payload>, given: [u8], row_size: Int, first: Int) -> Bool {
   every i in 0..waiting.size {
-    1 <= waiting[i].size <= 255
-      and packs_rows(waiting[i], given, row_size, first + i, first + i + 1)
+    (packets, start, end) = (waiting[i].packets, start_of(waiting, i, first), waiting[i].end)
+    start < end
+      and packets.size <= 255
+      and packs_rows(packets, given, row_size, start, end)
+      and (i == waiting.size - 1 or packets.size + row_cost(given, row_size, end) > 255)
   }
 }
 
