@@ -92,6 +92,16 @@ pub fn Packer.pack(edit self, dots: [u8], edit stream: List<u8>) fails PartialRo
   @pack_rows(dots, edit stream)
 }
 
+// Goes back to a row that it packed earlier, which the next one may then copy from. An empty `row`
+// takes it back to before the first.
+internal fn Packer.rewind(edit self, row: [u8]) {
+  proved require row.is_empty() or row.size == @last_row().size
+
+  claim @row_size == old @row_size and @last_row() == row
+
+  if row.is_empty() { @above.clear() } else { @above[..row.size].copy_from(row) }
+}
+
 fn Packer.pack_rows(edit self, dots: [u8], edit stream: List<u8>) fails PartialRow {
   claim terminates
   claim never panics

@@ -1,4 +1,4 @@
-// The till's end of a checked line. It keeps each row until the printer has confirmed it.
+// The till's end of a checked line. It keeps each row until it's confirmed or taken back.
 
 // The answers come from outside, so every index and sum here has to be proved safe.
 must only panic explicitly
@@ -25,7 +25,7 @@ pub NotConfirmed is Shown {
 }
 
 // Rows that are waiting to go in one frame. `end` counts them and all the rows before them.
-type Payload { packets: List<u8>, end: Size }
+type Payload { packets: List<u8>, end: Size, last_row: List<u8> }
 
 // A frame that the till has asked for, and the printer hasn't confirmed.
 type FrameOut { bytes: List<u8>, rows: Size, misses: Size = 0 }
@@ -37,6 +37,9 @@ pub type Sender {
   // The rows that aren't in a frame yet. Only the last payload can still gain any.
   waiting: Deque<Payload> = Deque(),
 
+  // The last row that was put in a frame, which is empty if there's none.
+  last_framed_row: List<u8> = [],
+
   // Whether the empty frame that comes first has been confirmed.
   is_open: Bool = false,
 
@@ -46,10 +49,11 @@ pub type Sender {
   given_rows: Size = 0,
   pub readonly confirmed_rows: Size = 0,
 
-  // All the dots that it was ever given, which only the claims keep.
+  // All the dots that it was given and hasn't taken back, which only the claims keep.
   given: ProofOnly<List<u8>> = proof_only([]),
 }
   claim @packer.width() == @row_size and @packer.last_row() == @given.last_items(@row_size)
+  claim @last_framed_row == @framed_dots().last_items(@row_size)
   claim @is_open or (@number == 0 and @confirmed_rows == 0)
 
   // No row is lost. The confirmed ones come first, then the frame's, and then those that wait.
@@ -141,8 +145,9 @@ fn Sender.add_row(edit self, row: [u8], edit packets: List<u8>) fails PartialRow
     proof one_more_row(last.packets, packets, @given + row, @row_size, start, @given_rows)
     last.packets.extend(packets)
     last.end = end
+    last.last_row.copy_from(row)
   } else {
-    @waiting.push_back(Payload { packets, end })
+    @waiting.push_back(Payload { packets, end, last_row: row })
   }
 
   @given_rows = end
@@ -155,7 +160,13 @@ pub fn Sender.frame(edit self) -> List<u8>? {
   claim never panics
   claim (result is none) == (@is_open and @confirmed_rows == @given_rows)
   claim if @out is some(out) { result == out.bytes } else { result is none }
-  claim identical(self, Sender { ..old self, waiting: @waiting, out: @out })
+  claim identical(self, Sender {
+    ..old self,
+    waiting: @waiting,
+    last_framed_row: @last_framed_row,
+    out: @out,
+  })
+
   claim if old @out is not none { identical(self, old self) }
 
   // The payload is a shortest stream for the frame's rows, under the last confirmed one.
@@ -180,9 +191,11 @@ pub fn Sender.frame(edit self) -> List<u8>? {
 
   if @out is some(out) { return out.bytes }
 
-  payload = if @is_open { try @waiting.pop_front() } else { Payload { packets: [], end: 0 } }
+  var payload = Payload { packets: [], end: 0, last_row: [] }
+  if @is_open { payload = try @waiting.pop_front() }
   bytes = frame.encode(@number, payload.packets)
   @out = FrameOut { bytes, rows: payload.end - @confirmed_rows }
+  @last_framed_row = payload.last_row
   bytes
 }
 
@@ -223,6 +236,25 @@ pub fn Sender.hear(edit self, answer: [u8]) fails NotConfirmed {
     out.misses = 0
     fail NotConfirmed { confirmed_rows: @confirmed_rows }
   }
+}
+
+// Takes back the rows that are waiting, as if they'd never been given, and returns how many.
+//
+// A frame that's out stays out until it's confirmed, since it may have printed already. If so, the
+// printer would take other rows under its number for a repeat, and confirm them without printing.
+pub fn Sender.cancel(edit self) -> Size {
+  claim terminates
+  claim never panics
+  claim @given == (old self).framed_dots() and @has_sent_same(old self)
+  claim @unconfirmed_rows() == (old self).unconfirmed_rows() - result
+  claim @unconfirmed_rows() == (@out?.rows else 0)
+
+  taken_back = @unconfirmed_rows() - (@out?.rows else 0)
+  @given = proof_only(@framed_dots())
+  @given_rows -= taken_back
+  @waiting = Deque()
+  @packer.rewind(@last_framed_row)
+  taken_back
 }
 
 fn count_is_full() -> never { panic("one sender has been given more than 2^56 rows") }

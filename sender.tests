@@ -78,3 +78,43 @@ test "a frame is full once the next row doesn't fit, even if a later one would" 
   till.hear([2, 0xfd])
   expect till.frame()?.size == 4 + 102 + 1 + 102
 }
+
+test "after cancelling, a row copies from the last one that stayed, confirmed or not" {
+  var till = opened(2)
+  till.add([3, 4, 1, 2])
+  _ = till.frame()
+  if each(false, true) { till.hear([2, 0xfd]) }
+  till.add([3, 4])
+  expect till.cancel() == 1
+  till.add([1, 2])
+  till.hear([2, 0xfd])
+  expect till.frame() == frame.encode(2, [0x01])
+}
+
+test "after every row is taken back, the next has nothing to copy from" {
+  var till = opened(2)
+  till.add([1, 2])
+  expect till.cancel() == 1
+  till.add([1, 2])
+  expect till.frame() == frame.encode(1, [0x81, 1, 2])
+}
+
+test "cancelling while the opening frame is out takes back every row, and its answer still counts" {
+  var till = Sender(1)
+  till.add([5, 6])
+  _ = till.frame()
+  expect till.cancel() == 2
+  till.hear([1, 0xfe])
+  expect till.frame() is none
+}
+
+test "cancelling leaves a frame's tries alone, and keeps it even after its eighth miss" {
+  var till = opened(1)
+  till.add([5])
+  _ = till.frame()
+  till.miss(7)
+  expect till.cancel() == 0
+  expect till.hear([]) fails NotConfirmed { confirmed_rows: 0 }
+  expect till.cancel() == 0
+  expect till.frame() == frame.encode(1, [0xc0, 5])
+}

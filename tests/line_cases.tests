@@ -7,6 +7,7 @@ fn hex(text: Str) -> List<u8> { codec.from_hex(text.replace(" ", "")) else panic
 
 const a = hex("ff ff ff ff")
 const b = hex("80 18 18 01")
+const c = hex("55 55 55 55")
 const open = hex("00 00 1d 0f")
 const abb = hex("08 01 c3 ff 83 80 18 18 01 03 69 e0")
 
@@ -18,9 +19,21 @@ fn Line.deliver(edit self, bytes: [u8]) -> List<u8> {
   @device.quiet(edit @paper)
 }
 
+// One turn on a clean line. Returns the printer's answer.
+fn Line.turn(edit self) -> List<u8> {
+  frame = @till.frame() else panic("there's no frame to send")
+  answer = @deliver(frame)
+  @till.hear(answer)
+  answer
+}
+
+fn Line.new(row_size: CheckedRowSize = 4) -> Line {
+  Line { till: Sender(row_size), device: CheckedPrinter(row_size) }
+}
+
 // The sender has been given the dots, and its opening frame has been confirmed.
 fn opened(dots: [u8], row_size: CheckedRowSize = 4) -> Line {
-  var line = Line { till: Sender(row_size), device: CheckedPrinter(row_size) }
+  var line = Line(row_size)
   line.till.add(dots)
   expect line.till.frame() == open
   expect line.deliver(open) == hex("01 fe")
@@ -149,4 +162,104 @@ test "babble, and a till that restarts" {
 
   expect line.paper == a + b + b + b
   expect line.device.bytes_on_line == 1_000_039
+}
+
+test "a voided sale" {
+  var line = opened([])
+  line.till.add(a + b + b)
+  expect line.till.cancel() == 3
+  expect line.till.confirmed_rows == 0 and line.till.unconfirmed_rows() == 0
+  expect line.till.frame() is none
+
+  line.till.add(c)
+  expect line.till.frame() == hex("02 01 c3 55 17 cf")
+  expect line.turn() == hex("02 fd")
+  expect line.paper == c
+  expect line.device.bytes_on_line == 14 and line.device.time_on_line() == 14_584us
+}
+
+test "nothing to cancel" {
+  var line = Line()
+  expect line.till.cancel() == 0
+  line.till.add(a + b + b)
+  for frame in [open, abb] {
+    expect line.till.frame() == frame
+    _ = line.turn()
+  }
+
+  expect line.till.cancel() == 0
+  expect line.till.confirmed_rows == 3
+  expect line.till.frame() is none
+}
+
+test "cancelling before the line is open" {
+  var line = Line()
+  line.till.add(a + b)
+  expect line.till.cancel() == 2
+  expect line.till.frame() == open
+  expect line.turn() == hex("01 fe")
+  expect line.till.frame() is none
+  expect line.paper == []
+}
+
+test "cancelling part of the way through" {
+  (blank, black) = (List.filled(600 * 48, u8(0)), List.filled(48, u8(0xff)))
+  var line = opened(blank, 48)
+  _ = line.turn()
+  expect line.till.confirmed_rows == 254
+  expect line.till.cancel() == 346
+
+  line.till.add(black)
+  expect line.till.frame() == hex("02 02 ef ff 19 b4")
+  expect line.turn() == hex("03 fc")
+  expect line.paper == blank[..254 * 48] + black and line.till.confirmed_rows == 255
+  expect line.device.bytes_on_line == 275 and line.device.time_on_line() == 286_459us
+}
+
+test "cancelling again and again" {
+  var line = opened(a)
+  _ = line.turn()
+  line.till.add(b)
+  expect line.till.add([1, 2, 3, 4, 5]) fails PartialRow { extra_bytes: 1 }
+  line.till.add(b)
+  expect line.till.cancel() == 2
+  expect line.till.cancel() == 0
+  line.till.add(b)
+  expect line.till.cancel() == 1
+
+  line.till.add(c)
+  expect line.till.frame() == hex("02 02 c3 55 4e 9f")
+  expect line.turn() == hex("03 fc")
+  expect line.till.confirmed_rows == 2 and line.paper == a + c
+}
+
+test "cancelling many rows" {
+  var line = opened([])
+  line.till.add(List.filled(100_000, b).join([]))
+  expect line.till.cancel() == 100_000
+  for _ in 0..100_000 {
+    line.till.add(b)
+    expect line.till.cancel() == 1
+  }
+
+  line.till.add(c)
+  expect line.till.frame() == hex("02 01 c3 55 17 cf")
+}
+
+// The owner's cases never cancel while a frame is out. NOTES.md says why that frame stays.
+test "cancelling keeps the frame that's out, whether or not it has printed" {
+  var line = opened(a + b + b)
+  expect line.till.frame() == abb
+  if each(false, true) { _ = line.deliver(abb) }
+  line.till.add(c + c)
+  expect line.till.cancel() == 2
+  expect line.till.cancel() == 0
+  expect line.till.confirmed_rows == 0 and line.till.unconfirmed_rows() == 3
+
+  line.till.add(c)
+  expect line.till.frame() == abb
+  expect line.turn() == hex("02 fd")
+  expect line.till.frame() == hex("02 02 c3 55 4e 9f")
+  expect line.turn() == hex("03 fc")
+  expect line.paper == a + b + b + c and line.till.confirmed_rows == 4
 }
