@@ -1,6 +1,6 @@
 // Packs and prints a hundred thousand rows of each of several kinds, and says how long it took.
-// It fails if any dot is wrong, if a stream isn't the shortest, or if packing or crossing a checked
-// line takes more than a few seconds.
+// It fails if any dot is wrong, if a stream isn't the shortest, or if packing, crossing a checked
+// line or cancelling takes more than a few seconds.
 
 import random
 import rowpack
@@ -32,6 +32,9 @@ fn main() -> u8 {
     cross("widest noise", rng.bytes(row_count * 250), 250),
     cross("widest speckle", List.filled_by(row_count * 250, _ => u8(rng.below(2))), 250),
     cross("narrowest blank", List.filled(row_count, u8(0)), 1),
+    cancel("receipts", receipts(), Roll.narrow.row_size()),
+    cancel("widest noise", rng.bytes(row_count * 250), 250),
+    cancel("narrowest blank", List.filled(row_count, u8(0)), 1),
   ]
 
   if results.all(passed => passed) { 0 } else { 1 }
@@ -104,6 +107,31 @@ fn cross(name: Str, dots: [u8], row_size: rowpack.CheckedRowSize) -> Bool {
     is_right = paper == dots and payloads == rowpack.pack(dots, row_size)
     if not is_right { Log.line("{label}: the paper or the payloads are wrong") }
     if time > time_limit { Log.line("{label}: crossing took more than {time_limit}") }
+    has_passed = has_passed and is_right and time <= time_limit
+  }
+
+  has_passed
+}
+
+// One sender is given the rows and cancels them, first at once and then singly.
+fn cancel(name: Str, dots: [u8], row_size: rowpack.CheckedRowSize) -> Bool {
+  var till = rowpack.Sender.new(row_size), has_passed = true
+  for rows in [row_count, 1] {
+    start = Clock.monotonic()
+    var is_right = true
+    for piece in dots.chunks(rows * row_size) {
+      till.add(piece)
+      if till.cancel() != rows { is_right = false }
+    }
+
+    time = Clock.monotonic() - start
+    label = "{name}, given {rows.with_commas()} at a time"
+    Console.print("{label}: cancelled in {time.ms()} ms")
+    if not is_right { Log.line("{label}: the wrong number of rows was taken back") }
+    if time > time_limit {
+      Log.line("{label}: giving and cancelling took more than {time_limit}")
+    }
+
     has_passed = has_passed and is_right and time <= time_limit
   }
 

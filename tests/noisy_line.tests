@@ -14,9 +14,21 @@ fn plain_frame(number: Int, payload: [u8]) -> List<u8> {
   start + u16(ccitt.update_raw(0xffff, start)).be_bytes()
 }
 
+// The rows that are taken back count as never given.
+fn cancel(edit till: Sender, edit given: List<u8>, row_size: CheckedRowSize) {
+  given.truncate(given.size - till.cancel() * row_size)
+  expect (till.confirmed_rows + till.unconfirmed_rows()) * row_size == given.size
+}
+
 // Sends rows that come a few at a time, over a line that damages half of what it carries. The
-// printer may have been used before.
-fn check_noisy_line(row_size: CheckedRowSize, edit device: CheckedPrinter, edit rng: random.Rng) {
+// printer may have been used before. The till may cancel before each sending, and before each
+// answer.
+fn check_noisy_line(
+  row_size: CheckedRowSize,
+  cancel_chance: F64,
+  edit device: CheckedPrinter,
+  edit rng: random.Rng,
+) {
   var till = Sender(row_size), row = rng.bytes(row_size)
   var given = List<u8>(), paper = List<u8>(), frames = List<List<u8>>()
   while given.size < 20 * row_size or till.unconfirmed_rows() > 0 {
@@ -33,6 +45,7 @@ fn check_noisy_line(row_size: CheckedRowSize, edit device: CheckedPrinter, edit 
       till.add(given[start..])
     }
 
+    if rng.chance(cancel_chance) { cancel(edit till, edit given, row_size) }
     frame = till.frame() else continue
     if frames.last() != frame { frames.push(frame) }
     for piece in noise.carry(frame, 0.5, edit rng).chunks(rng.between(1, 300)) {
@@ -40,6 +53,7 @@ fn check_noisy_line(row_size: CheckedRowSize, edit device: CheckedPrinter, edit 
     }
 
     answer = device.quiet(edit paper)
+    if rng.chance(cancel_chance) { cancel(edit till, edit given, row_size) }
     till.hear(noise.carry(answer, 0.5, edit rng)) catch e {
       expect e.confirmed_rows == till.confirmed_rows
     }
@@ -54,11 +68,24 @@ fn check_noisy_line(row_size: CheckedRowSize, edit device: CheckedPrinter, edit 
   for number, frame in frames { expect frame == plain_frame(number, payloads[number]) }
 }
 
+fn any_checked_size(edit rng: random.Rng) -> CheckedRowSize {
+  [1, 64, 128, 129, 250].get(rng.below(15)) else rng.between(1, 250)
+}
+
 test "the paper is right at every step, for one till and then another" (seed: u64) {
   var rng = random.new(seed)
-  row_size = [1, 64, 128, 129, 250].get(rng.below(15)) else rng.between(1, 250)
+  row_size = any_checked_size(edit rng)
   var device = CheckedPrinter(row_size)
-  for _ in 0..2 { check_noisy_line(row_size, edit device, edit rng) }
+  for _ in 0..2 { check_noisy_line(row_size, 0.0, edit device, edit rng) }
+}
+
+test "the paper and the payloads are right whenever a till cancels" (seed: u64) {
+  var rng = random.new(seed)
+  row_size = any_checked_size(edit rng)
+  var device = CheckedPrinter(row_size)
+  for cancel_chance in [0.1, 0.4] {
+    check_noisy_line(row_size, cancel_chance, edit device, edit rng)
+  }
 }
 
 test "a damaged opening frame does no harm where the printer already expects number 1" {
