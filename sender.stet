@@ -58,8 +58,7 @@ pub type Sender {
 
   // No row is lost. The confirmed ones come first, then the frame's, and then those that wait.
   claim @given.size == @given_rows * @row_size
-  claim @given_rows == start_of(@waiting, @waiting.size, @framed_rows())
-  claim are_payloads(@waiting, @given, @row_size, @framed_rows())
+  claim are_payloads(@waiting, @given, @row_size, @framed_rows(), @given_rows)
   claim if @out is some(out) {
     is_sound(out.bytes)
       and out.bytes[1] == @number
@@ -147,6 +146,12 @@ fn Sender.add_row(edit self, row: [u8], edit packets: List<u8>) fails PartialRow
     last.end = end
     last.last_row.copy_from(row)
   } else {
+    proof {
+      if @waiting.last() is some(full) {
+        no_room_for_row(full.packets.size, packets, @given + row, @row_size, @given_rows)
+      }
+    }
+
     @waiting.push_back(Payload { packets, end, last_row: row })
   }
 
@@ -186,13 +191,19 @@ pub fn Sender.frame(edit self) -> List<u8>? {
     out.misses == 0
       and (not @is_open
         or @framed_rows() == @given_rows
-        or payload_of(out.bytes).size + row_cost(@given, @row_size, @framed_rows()) > 255)
+        or is_full(payload_of(out.bytes).size, @given, @row_size, @framed_rows()))
   }
 
   if @out is some(out) { return out.bytes }
 
   var payload = Payload { packets: [], end: 0, last_row: [] }
-  if @is_open { payload = try @waiting.pop_front() }
+  if @is_open {
+    payload = try @waiting.pop_front()
+    prove holds_rows(payload, @given, @row_size, @confirmed_rows)
+    prove every i in 0..@waiting.size { @waiting[i] == (old @waiting)[i + 1] }
+    prove are_payloads(@waiting, @given, @row_size, payload.end, @given_rows)
+  }
+
   bytes = frame.encode(@number, payload.packets)
   @out = FrameOut { bytes, rows: payload.end - @confirmed_rows }
   @last_framed_row = payload.last_row
@@ -248,6 +259,12 @@ pub fn Sender.cancel(edit self) -> Size {
   claim @given == (old self).framed_dots() and @has_sent_same(old self)
   claim @unconfirmed_rows() == (old self).unconfirmed_rows() - result
   claim @unconfirmed_rows() == (@out?.rows else 0)
+
+  proof {
+    if @out is some(out) {
+      later_rows_can_go(payload_of(out.bytes), @given, @row_size, @confirmed_rows, @framed_rows())
+    }
+  }
 
   taken_back = @unconfirmed_rows() - (@out?.rows else 0)
   @given = proof_only(@framed_dots())

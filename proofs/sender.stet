@@ -10,13 +10,14 @@ spec fn packs_rows(bytes: [u8], given: [u8], row_size: Int, from: Int, to: Int) 
     and packs(bytes, given[start..end], row_before(given, [], row_size, start), row_size)
 }
 
-// The fewest bytes that the row with this number can take, or 0 if there's no such row.
-spec fn row_cost(given: [u8], row_size: Int, row: Int) -> Int {
+// Whether there's a row numbered `next`, and no encoding of it fits in a frame after `size` bytes.
+spec fn is_full(size: Int, given: [u8], row_size: Int, next: Int) -> Bool {
   opaque
 
-  start = row * row_size
-  if not (0 <= start < start + row_size <= given.size) { return 0 }
-  pattern_of(given[start..start + row_size], row_before(given, [], row_size, start)).fewest(0)
+  start = next * row_size
+  if not (0 <= start < start + row_size <= given.size) { return false }
+  row = pattern_of(given[start..start + row_size], row_before(given, [], row_size, start))
+  size + row.fewest(0) > 255
 }
 
 // How many rows come before the payload at `at`, where `first` come before them all.
@@ -24,15 +25,31 @@ spec fn start_of(waiting: Deque<Payload>, at: Int, first: Int) -> Int {
   if 0 < at <= waiting.size { waiting[at - 1].end } else { first }
 }
 
-// Whether the payloads hold the rows in order from the one numbered `first`, and each but the last
-// has no room for the next row.
-spec fn are_payloads(waiting: Deque<Payload>, given: [u8], row_size: Int, first: Int) -> Bool {
-  every i in 0..waiting.size {
-    (packets, start, end) = (waiting[i].packets, start_of(waiting, i, first), waiting[i].end)
-    start < end
-      and packets.size <= 255
-      and packs_rows(packets, given, row_size, start, end)
-      and (i == waiting.size - 1 or packets.size + row_cost(given, row_size, end) > 255)
+// Whether the payload has the rows from the one numbered `start`, and fits in a frame.
+spec fn holds_rows(payload: Payload, given: [u8], row_size: Int, start: Int) -> Bool {
+  opaque
+
+  start < payload.end
+    and payload.packets.size <= 255
+    and packs_rows(payload.packets, given, row_size, start, payload.end)
+    and payload.last_row == given.first_items(payload.end * row_size).last_items(row_size)
+}
+
+// Whether the payloads hold the rows numbered `from..to` in order, and each but the last has no
+// room for the next row.
+spec fn are_payloads(
+  waiting: Deque<Payload>,
+  given: [u8],
+  row_size: Int,
+  from: Int,
+  to: Int,
+) -> Bool {
+  from <= to and start_of(waiting, waiting.size, from) == to and every i in 0..waiting.size {
+    payload = waiting[i]
+    payload.end <= to
+      and payload.last_row.size == row_size
+      and holds_rows(payload, given, row_size, start_of(waiting, i, from))
+      and (i == waiting.size - 1 or is_full(payload.packets.size, given, row_size, payload.end))
   }
 }
 
@@ -42,6 +59,21 @@ proof fn later_rows_are_ignored(given: [u8], more: [u8], row_size: Int) {
       packs_rows(bytes, given + more, row_size, from, to)
     }
   }
+
+  claim every payload: Payload, start: Int {
+    if holds_rows(payload, given, row_size, start) {
+      holds_rows(payload, given + more, row_size, start)
+    }
+  }
+
+  claim every size: Int, next: Int {
+    if is_full(size, given, row_size, next) { is_full(size, given + more, row_size, next) }
+  }
+}
+
+proof fn later_rows_can_go(bytes: [u8], given: [u8], row_size: Int, from: Int, to: Int) {
+  require packs_rows(bytes, given, row_size, from, to)
+  claim packs_rows(bytes, given.first_items(to * row_size), row_size, from, to)
 }
 
 proof fn one_more_row(bytes: [u8], row: [u8], given: [u8], row_size: Int, from: Int, to: Int) {
@@ -51,6 +83,11 @@ proof fn one_more_row(bytes: [u8], row: [u8], given: [u8], row_size: Int, from: 
   (start, end) = (from * row_size, to * row_size)
   above = row_before(given, [], row_size, start)
   add_rows(bytes, row, given[start..], above, row_size, end - start, end - start + row_size)
+}
+
+proof fn no_room_for_row(size: Int, row: [u8], given: [u8], row_size: Int, next: Int) {
+  require packs_rows(row, given, row_size, next, next + 1), size + row.size > 255
+  claim is_full(size, given, row_size, next)
 }
 
 proof fn rows_are_best(bytes: [u8], given: [u8], row_size: Int, from: Int, to: Int) {
