@@ -79,8 +79,9 @@ pub spec fn are_linked(till: Sender, device: CheckedPrinter, paper: [u8], earlie
     and (printed.is_empty() or device.last_row() == printed.last_items(till.width()))
 }
 
-// While they're linked, the paper has gained exactly the first rows that the sender was given,
-// including every confirmed one. The next three laws say that they start linked, and stay so.
+// While they're linked, the paper has gained exactly the first rows that the sender was given and
+// hasn't taken back, including every confirmed one. The next four laws say that they start linked,
+// and stay so.
 pub proof fn paper_is_right(till: Sender, device: CheckedPrinter, paper: [u8], earlier: [u8]) {
   require are_linked(till, device, paper, earlier)
 
@@ -104,12 +105,25 @@ pub fn give(edit till: Sender, dots: [u8], device: CheckedPrinter, paper: [u8], 
   till.add(dots) catch PartialRow(_) {}
 }
 
-// One turn of the till's loop, in which the printer gets `arrived`, and the sender is given `more`
-// dots before it hears `heard`. Returns none if there's no frame to send.
+// Cancelling takes back the last rows given, just as many as it says, and none that has printed.
+pub fn cancel(edit till: Sender, device: CheckedPrinter, paper: [u8], earlier: [u8]) -> Size {
+  proved require are_linked(till, device, paper, earlier)
+
+  spec given = (old till).given_dots()
+  claim are_linked(till, device, paper, earlier)
+  claim till.given_dots() == given[..given.size - result * till.width()]
+  claim paper.is_prefix_of(earlier + till.given_dots())
+
+  till.cancel()
+}
+
+// One turn of the till's loop, in which the printer gets `arrived`, and the sender may cancel and
+// is given `more` dots before it hears `heard`. Returns none if there's no frame to send.
 pub fn exchange(
   edit till: Sender,
   edit device: CheckedPrinter,
   arrived: [u8],
+  should_cancel: Bool,
   more: [u8],
   heard: [u8],
   edit paper: List<u8>,
@@ -147,6 +161,8 @@ pub fn exchange(
   }
 
   prove if is_fair { not turn.was_refused }
+  prove if is_fair { are_linked(till, device, paper, earlier) }
+  if should_cancel { _ = till.cancel() }
   prove if is_fair { are_linked(till, device, paper, earlier) }
   till.add(more) catch PartialRow(_) {}
   prove if is_fair { are_linked(till, device, paper, earlier) }
