@@ -67,6 +67,7 @@ This prints `3 rows in 20.834ms`.
 | `sender.add(dots)` | Takes more rows, at any time. It fails with `PartialRow` if bytes are left over, and then takes none. |
 | `sender.frame()` | Returns the bytes to send, or none once every row is confirmed. The first frame is empty, and opens the line. Each later one is filled when it's first asked for, with as many rows as fit. |
 | `sender.hear(answer)` | Takes all that came back, which may be nothing. Anything but the confirming answer is a miss, and every eighth miss of one frame fails with `NotConfirmed`. |
+| `sender.cancel()` | Takes back every unconfirmed row but those of a frame that's out, and returns how many, which may be 0. It never fails. |
 | `sender.confirmed_rows`, `sender.unconfirmed_rows()` | How many rows are known to have printed, and how many aren't yet. |
 | `printer.receive(piece)` | Takes bytes from the line, in pieces of any size. |
 | `printer.quiet(edit paper)` | Says that the line has gone quiet, which ends a frame. It prints that frame if it's sound and expected, and returns the answer, which is empty if nothing had arrived. If the payload breaks the packet format, it prints nothing and fails with `Refused`, whose offset is within the payload. |
@@ -74,13 +75,51 @@ This prints `3 rows in 20.834ms`.
 
 A frame is its payload's length (one byte), its number (one byte), up to 255 bytes of whole packed rows, and the CRC-16/CCITT-FALSE of all those (two bytes, high first). Numbers count from 0, and 0 follows 255. An answer is the number that the printer now expects, and 255 minus that. An empty frame makes the printer forget its row above and expect the following number, so a till that restarts only needs a new Sender.
 
+### Cancelling a receipt
+A till may cancel at any time, and carry on with the same sender. Rows that are taken back count as never given, and nothing is added to the line.
+
+```stet
+import till/rowpack
+
+fn main() {
+  var sender = rowpack.Sender.new(48)
+  var printer = rowpack.CheckedPrinter.new(48), paper = List<u8>()
+
+  // Two turns into a receipt of 600 rows, the sale is voided.
+  sender.add(List.filled(600 * 48, u8(0)))
+  for _ in 0..2 { take_turn(edit sender, edit printer, edit paper) }
+  taken_back = sender.cancel()
+
+  // The next customer's receipt goes to the same sender.
+  sender.add(List.filled(48, u8(0xff)))
+  while sender.unconfirmed_rows() > 0 { take_turn(edit sender, edit printer, edit paper) }
+
+  Console.print("{taken_back} rows taken back, {sender.confirmed_rows} printed")
+}
+
+fn take_turn(edit sender: rowpack.Sender, edit printer: rowpack.CheckedPrinter, edit paper: List<u8>) {
+  frame = sender.frame() else return
+  printer.receive(frame)
+  sender.hear(printer.quiet(edit paper))
+}
+```
+
+This prints `346 rows taken back, 255 printed`.
+
+**A frame that's out isn't taken back,** since it may have printed, with only its answer lost. A frame is out from when `sender.frame()` first returns it until it's confirmed, even after `NotConfirmed`. The sender goes on giving it, so up to 255 rows of the cancelled receipt can still print ahead of the next one. Just after cancelling, `sender.unconfirmed_rows()` says how many.
+
 ### What the check can miss
 A frame or an answer that's lost, cut short or changed in one byte does no harm. Worse damage can get through:
 - **A frame with two or more changed bytes** passes about once in 65,536 times, if the damage is random. It can then print wrong dots, which later rows may copy, and still be confirmed. Four flipped bits can be enough. The same goes for babble of just the right size, and for a frame that's cut short and also has its length changed to match.
 - **An answer with both bytes changed** can name another number, if the same bits flip in each. That can confirm a frame that never printed, so its rows are missing.
 - **Deliberate changes,** since anyone can work out a CRC.
 
-Nor does anything check that both ends have the same row size, or that the printer hasn't restarted. NOTES.md says what a restart can lose or repeat.
+Nor does anything check that both ends have the same row size, or that the printer hasn't restarted.
+
+### Limits after a restart
+- **After a printer restarts, the till has to make a new Sender.** A sender never opens the line again by itself, and the printer now expects number 0, so the old sender's frames nearly always miss.
+- **A restarted printer falsely confirms frame 255.** If that's the frame that's out, the printer drops it, but its answer `00 ff` confirms it, so its rows are missing.
+- **A till that gives its unconfirmed rows to a new Sender may print one frame's rows twice.** The frame that was out may have printed, with only its answers lost. Unless the printer has restarted, going on with the same Sender is safe.
 
 ## The demo
 It makes up a receipt with a logo, lettering and a bar code, and sends it to the printer. Then it sends it over a checked line, once clean and once with a fifth of the frames and answers damaged. Given a file's name, it saves the printed receipt there as a picture.
@@ -124,7 +163,7 @@ Rows of up to 1,024 dots are searched and decoded by vector code, with at most a
 
 Wider rows are searched a position at a time, at up to about 15 ns a byte, so the time is in proportion to the bytes however wide they are. test/full_size.stet times those, and noise and other hard cases.
 
-A hundred thousand rows of receipts cross a checked line in about 50 ms of the processor's time, and as many of the widest and hardest rows in about a second.
+A hundred thousand rows of receipts cross a checked line in about 50 ms of the processor's time, and as many of the widest and hardest rows in about a second. Giving and cancelling them takes less.
 
 ## What's proved
 These hold for every input and every width of row, in the vector code as well as the plain code.
@@ -145,13 +184,14 @@ These hold for every input and every width of row, in the vector code as well as
 `pack`, `Packer.pack`, `unpack`, `print`, `time_on_line` and `time_to_send` always end. They never panic, unless memory runs out or one printer has been sent more than 2^56 bytes. The build still checks some indexes and sums at run time, but those checks can't fail.
 
 **The checked line,** for rows of 1 to 250 bytes
-- **While each frame and answer arrives intact, lost, cut short or with one byte changed, the paper gains exactly the first rows given to the sender, including every confirmed one.** When there's no frame left, it has them all. That holds after every turn of a loop like the one above, which has one quiet and one answer for each sending, whenever the rows are added. The printer may have served another till, up to a quiet (proved.stet).
+- **While each frame and answer arrives intact, lost, cut short or with one byte changed, the paper gains exactly the first rows given to the sender, including every confirmed one.** When there's no frame left, it has them all. That holds after every turn of a loop like the one above, which has one quiet and one answer for each sending, whenever rows are added or cancelled. Those that were taken back count as never given. The printer may have served another till, up to a quiet (proved.stet).
 - In such a run, a turn with no damage always confirms its frame.
 - Each payload is a shortest stream for its rows. The first frame is empty, a later one leaves out no waiting row that would fit next, and each stays the same until it's confirmed.
+- `cancel` takes back just the rows that aren't in a frame yet, so in such a run none of them has printed. The unconfirmed rows fall by the number that it returns. It leaves alone the confirmed rows, whether the line is open, its numbers, and the frame that's out with its tries.
 - Only the exact answer confirms a frame. `hear` fails on just every eighth miss, and a miss changes nothing else. `add` fails exactly when the dots aren't whole rows, and then changes nothing.
 - Whatever arrives, the checked printer keeps at most 259 bytes of it. It prints exactly the frames that are sound, expected and follow the packet format. A refusal has the payload's first fault. A frame that's dropped or refused leaves the paper, the row above and the expected number alone.
 - An answer names the number that's expected, and the time is that of every byte received or answered.
-- `add`, `frame`, `hear`, `receive`, `quiet` and `time_on_line` always end. They never panic, unless memory runs out or a count of rows or bytes passes 2^56.
+- `add`, `frame`, `hear`, `cancel`, `receive`, `quiet` and `time_on_line` always end. They never panic, unless memory runs out or a count of rows or bytes passes 2^56.
 
 ### Where the proofs stop
 The claims are stated against meaning.stet and line_meaning.stet, separate statements of the formats that share no code with what they judge. That they say what this page says is for a reader to check, with the help of the tests that are worked by hand. The proofs take the compiler and std on trust, including the vector instructions that the loops become. Nothing is proved of the demo or the benchmark.
@@ -173,9 +213,9 @@ You needn't read proofs/ to rely on the claims. If you change the packer or the 
 
 ## What's only tested
 - **Which of several equally short encodings is sent,** and so that packing a row at a time gives the very same bytes as packing all at once. Every pattern of up to seven bytes, drawn rows of up to 140, and receipts are compared byte for byte with a plain packer. So is one Packer that's given a mix of single rows and batches.
-- **That a sender's payloads are together the very bytes that `pack` gives,** which rests on the same choice. tests/noisy_line.tests compares them on drawn rows, and test/full_size.stet on a hundred thousand.
+- **That a sender's payloads are together the very bytes that `pack` gives,** which rests on the same choice. tests/noisy_line.tests compares them on drawn rows, with and without cancelling, and test/full_size.stet on a hundred thousand.
 - **The real vector instructions.** test/real_vectors.stet compares them with a plain packer and a plain printer. Each printer gets several long streams in turn, which no packer would write, and some are cut or damaged. test/without_avx512.sh does the same without AVX-512. The AVX-512 versions are only tried on a processor that has it.
-- **The speed.** test/full_size.stet fails if a hundred thousand rows take more than five seconds to pack or to cross a checked line, whole or a row at a time.
+- **The speed.** test/full_size.stet fails if a hundred thousand rows take more than five seconds to pack, to cross a checked line or to be given and cancelled, whole or a row at a time.
 - The wording of the failures' messages.
 
 Tests that don't rest on meaning.stet also check the two main rules. For instance, every row of up to seven bytes of two values, under every such row, is compared with every possible series of packets.
