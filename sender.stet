@@ -201,7 +201,6 @@ pub fn Sender.frame(edit self) -> List<u8>? {
     payload = try @waiting.pop_front()
     prove holds_rows(payload, @given, @row_size, @confirmed_rows)
     prove every i in 0..@waiting.size { @waiting[i] == (old @waiting)[i + 1] }
-    prove are_payloads(@waiting, @given, @row_size, payload.end, @given_rows)
   }
 
   bytes = frame.encode(@number, payload.packets)
@@ -259,12 +258,6 @@ pub fn Sender.cancel(edit self) -> Size {
   claim @given == (old self).framed_dots() and @has_sent_same(old self)
   claim @unconfirmed_rows() == (old self).unconfirmed_rows() - result
   claim @unconfirmed_rows() == (@out?.rows else 0)
-
-  proof {
-    if @out is some(out) {
-      later_rows_can_go(payload_of(out.bytes), @given, @row_size, @confirmed_rows, @framed_rows())
-    }
-  }
 
   taken_back = @unconfirmed_rows() - (@out?.rows else 0)
   @given = proof_only(@framed_dots())
