@@ -168,12 +168,12 @@ A hundred thousand rows of receipts cross a checked line in about 50 ms of the p
 ## What's proved
 These hold for every input and every width of row, in the vector code as well as the plain code.
 
-**Packing**
-- **The printer ends up with the dots that were packed.** `unpack` undoes `pack`. If a printer is given each call's bytes from one Packer in turn, it accepts them and prints just those dots, however the rows are divided among the calls. A new Packer's stream prints the same whatever the printer did before (proved.stet).
-- If a till carries on with the same Packer after a refusal, no wrong dot is printed. Each call is refused whole until one prints just its dots, and from then on they all do (proved.stet). The refused rows are missing from the paper.
+**Packing,** where both ends have the same row size, and every byte arrives unchanged
+- **The printer ends up with the dots that were packed.** `unpack` undoes `pack`. If a printer is given each call's bytes from one Packer in turn, with nothing in between, it accepts them and prints just those dots, however the rows are divided among the calls. A new Packer's stream prints the same whatever the printer did before (proved.stet).
+- If a till carries on with the same Packer after a refusal, its later calls print no wrong dot. Each is refused whole until one prints just its dots, and from then on they all do (proved.stet). The refused rows are missing from the paper, and a damaged stream may have printed wrong rows before it was refused.
 - If two streams from `pack` are joined into one, `unpack` gives both pictures (proved.stet).
-- **No row has a shorter encoding.** No shorter stream makes a printer that has the same row above print the same dots. That's so for each call of `pack` or `Packer.pack`, whether it's given one row or many.
-- Those two fail exactly when the dots don't divide into whole rows. They then say how many bytes were left over, and neither the Packer nor the stream has changed.
+- **No row has a shorter encoding.** No shorter stream makes a printer that has the same row above print the same dots. That's so for each call of `pack` or `Packer.pack`, whether it's given one row or many. `pack` and a new Packer or Sender start with no row above, so their first row never copies, whatever was printed before.
+- `pack` and `Packer.pack` fail exactly when the dots don't divide into whole rows. They then say how many bytes were left over, and neither the Packer nor the stream has changed.
 
 **Printing**
 - **`print` and `unpack` accept exactly the streams that follow the format, and give exactly their dots.** `print` keeps the whole rows before the first bad one, and prints nothing else.
@@ -184,12 +184,22 @@ These hold for every input and every width of row, in the vector code as well as
 `pack`, `Packer.pack`, `unpack`, `print`, `time_on_line` and `time_to_send` always end. They never panic, unless memory runs out or one printer has been sent more than 2^56 bytes. The build still checks some indexes and sums at run time, but those checks can't fail.
 
 **The checked line,** for rows of 1 to 250 bytes
-- **While each frame and answer arrives intact, lost, cut short or with one byte changed, the paper gains exactly the first rows given to the sender, including every confirmed one.** When there's no frame left, it has them all. That holds after every turn of a loop like the one above, which has one quiet and one answer for each sending, whenever rows are added or cancelled. Those that were taken back count as never given. The printer may have served another till, up to a quiet (proved.stet).
-- In such a run, a turn with no damage always confirms its frame.
-- Each payload is a shortest stream for its rows. The first frame is empty, a later one leaves out no waiting row that would fit next, and each stays the same until it's confirmed.
-- `cancel` takes back just the rows that aren't in a frame yet, so in such a run none of them has printed. The unconfirmed rows fall by the number that it returns. It leaves alone the confirmed rows, whether the line is open, its numbers, and the frame that's out with its tries.
-- Only the exact answer confirms a frame. `hear` fails on just every eighth miss, and a miss changes nothing else. `add` fails exactly when the dots aren't whole rows, and then changes nothing.
-- Whatever arrives, the checked printer keeps at most 259 bytes of it. It prints exactly the frames that are sound, expected and follow the packet format. A refusal has the payload's first fault. A frame that's dropped or refused leaves the paper, the row above and the expected number alone.
+
+The rules about the paper are proved for a sending loop like the one above (proved.stet). They assume that:
+- Each frame and answer arrives intact, is lost, loses its end, or has one byte changed.
+- Each sending is followed by one quiet, and the sender hears that quiet's answer before it sends again. Late answers aren't covered.
+- Both ends have the same row size, and the printer doesn't restart. It may have served another till before, if the line has gone quiet since.
+
+Then:
+- **After every turn, the paper has gained exactly the first rows given to the sender, including every confirmed one.** When there's no frame left, it has them all. The till may add or cancel rows at any time, and those that were taken back count as never given.
+- No row that `cancel` takes back has printed.
+- A turn with no damage always confirms its frame.
+
+The rest hold whatever the line does:
+- Each payload is a shortest stream for its rows. The first frame is empty, and each later one is filled until the next waiting row wouldn't fit. A frame stays the same until it's confirmed.
+- `cancel` takes back every unconfirmed row but those of a frame that's out, and returns how many. It leaves alone the confirmed rows, whether the line is open, its numbers, and the frame that's out with its tries.
+- Only the exact answer confirms a frame. `hear` fails on every eighth miss of one frame and at no other time, and a miss changes nothing else. `add` fails exactly when the dots aren't whole rows, and then changes nothing.
+- Whatever arrives, the checked printer keeps at most 259 bytes of it. It prints exactly the frames that have the right size and CRC, have the expected number and follow the packet format. A refusal has the payload's first fault. A frame that's dropped or refused leaves the paper, the row above and the expected number alone.
 - An answer names the number that's expected, and the time is that of every byte received or answered.
 - `add`, `frame`, `hear`, `cancel`, `receive`, `quiet` and `time_on_line` always end. They never panic, unless memory runs out or a count of rows or bytes passes 2^56.
 
