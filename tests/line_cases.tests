@@ -263,3 +263,15 @@ test "cancelling keeps the frame that's out, whether or not it has printed" {
   expect line.turn() == hex("03 fc")
   expect line.paper == a + b + b + c and line.till.confirmed_rows == 4
 }
+
+test "the wrong roll" {
+  var line = Line { till: Sender(48), device: CheckedPrinter(72) }
+  line.till.add(List.filled_by(6 * 24, at => u8(at / 24 + 1)))
+  for _ in 0..7 {
+    frame = line.till.frame() else break
+    answer = line.deliver(frame) catch _ { [] }
+    line.till.hear(answer)
+  }
+
+  expect line.till.confirmed_rows == 0 and line.paper == []
+}
