@@ -69,14 +69,26 @@ pub proof fn damage_is_caught(number: u8, payload: [u8], arrived: [u8]) {
 // Whether the two ends of a checked line agree with each other and with the paper, which held
 // `earlier` before this sender began. The printer is a frame ahead when its answer hasn't got back.
 pub spec fn are_linked(till: Sender, device: CheckedPrinter, paper: [u8], earlier: [u8]) -> Bool {
-  if till.width() != device.width() or not device.is_idle() { return false }
+  if not device.is_idle() { return false }
   if not till.has_opened() { return paper == earlier }
+  if till.width() != device.width() { return false }
 
   is_ahead = till.has_frame_out() and device.expected_number() == following(till.frame_number())
   printed = if is_ahead { till.framed_dots() } else { till.confirmed_dots() }
   (is_ahead or device.expected_number() == till.frame_number())
     and paper == earlier + printed
     and (printed.is_empty() or device.last_row() == printed.last_items(till.width()))
+}
+
+// A sender whose row size isn't the printer's has no row printed or confirmed.
+pub proof fn wrong_roll_prints_nothing(
+  till: Sender,
+  device: CheckedPrinter,
+  paper: [u8],
+  earlier: [u8],
+) {
+  require are_linked(till, device, paper, earlier), till.width() != device.width()
+  claim paper == earlier and till.confirmed_rows == 0
 }
 
 // While they're linked, the paper has gained exactly the first rows that the sender was given and
@@ -90,9 +102,9 @@ pub proof fn paper_is_right(till: Sender, device: CheckedPrinter, paper: [u8], e
   claim paper.size - earlier.size >= till.confirmed_rows * till.width()
 }
 
-// The printer may be new, or have been left after any quiet by another till.
+// The printer may have any row size, and be new or have been left after any quiet by another till.
 pub fn start_till(row_size: CheckedRowSize, device: CheckedPrinter, paper: [u8]) -> Sender {
-  proved require device.width() == row_size and device.is_idle()
+  proved require device.is_idle()
   claim are_linked(result, device, paper, paper) and result.given_dots().is_empty()
 
   Sender.new(row_size)
@@ -135,14 +147,19 @@ pub fn exchange(
     are_linked(till, device, paper, earlier) and paper == earlier + till.given_dots()
   }
 
+  claim till.width() == (old till).width() and device.width() == (old device).width()
   claim if result is some(turn)
       and may_arrive_as(turn.frame, arrived)
       and may_arrive_as(turn.answer, heard) {
-    not turn.was_refused and are_linked(till, device, paper, earlier)
+    are_linked(till, device, paper, earlier)
+      and (till.width() != device.width() or not turn.was_refused)
   }
 
-  // A turn with no damage always confirms its frame.
-  claim if result is some(turn) and arrived == turn.frame and heard == turn.answer {
+  // Where the row sizes are the same, a turn with no damage always confirms its frame.
+  claim if result is some(turn)
+      and till.width() == device.width()
+      and arrived == turn.frame
+      and heard == turn.answer {
     till.has_opened()
       and not till.has_frame_out()
       and (not (old till).has_opened() or till.confirmed_rows > old till.confirmed_rows)
@@ -160,7 +177,7 @@ pub fn exchange(
     []
   }
 
-  prove if is_fair { not turn.was_refused }
+  prove if is_fair and till.width() == device.width() { not turn.was_refused }
   prove if is_fair { are_linked(till, device, paper, earlier) }
   if should_cancel { _ = till.cancel() }
   prove if is_fair { are_linked(till, device, paper, earlier) }

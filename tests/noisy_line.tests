@@ -88,6 +88,33 @@ test "the paper and the payloads are right whenever a till cancels" (seed: u64) 
   }
 }
 
+test "a sender of another row size has nothing printed or confirmed" (seed: u64) {
+  var rng = random.new(seed)
+
+  // Narrow rows often fit a whole number of times into another size, and then their packets parse.
+  widest = if rng.chance(0.5) { 6 } else { 250 }
+  row_size = rng.between(1, widest)
+  other_size = (row_size + rng.below(widest - 1)) % widest + 1
+  var till = Sender(other_size), device = CheckedPrinter(row_size), paper = List<u8>()
+
+  // The printer may have been opened, and then have printed, for a till of its own size.
+  var earlier_till = Sender(row_size)
+  for _ in 0..rng.below(4) {
+    earlier_till.add(rng.bytes(row_size))
+    device.receive(earlier_till.frame() else [])
+    earlier_till.hear(device.quiet(edit paper))
+  }
+
+  paper.clear()
+  till.add(rng.bytes(other_size * rng.between(1, 12)))
+  for _ in 0..20 {
+    device.receive(noise.carry(till.frame() else [], 0.5, edit rng))
+    answer = device.quiet(edit paper) catch _ { [] }
+    till.hear(noise.carry(answer, 0.5, edit rng)) catch NotConfirmed(_) {}
+    expect paper == [] and till.confirmed_rows == 0
+  }
+}
+
 test "a damaged opening frame does no harm where the printer already expects number 1" {
   var till = Sender(2), device = CheckedPrinter(2), paper = List<u8>()
   device.receive(plain_frame(0, [0x81, 1, 2]))
