@@ -17,6 +17,7 @@
 11. Cancelling never fails, and takes back every unconfirmed row but those of a frame that's out. Rows that are taken back count as never given, in rules 7 and 8 too.
 12. A sender's confirmed and unconfirmed rows add up to the rows given, less those that it said it took back.
 13. Cancelling adds nothing to the line. A sender opens the line just once, and its numbers carry on.
+14. While each frame and answer arrives intact, lost, cut short or with one byte changed, and no answer is late, a sender whose row size isn't the printer's has no row printed or confirmed, whatever the printer did before.
 
 ## Other rules
 - Nothing lies above a first row, so it never copies.

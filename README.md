@@ -50,7 +50,7 @@ fn main() {
 
     sender.hear(answer) catch e {
       // Nothing is lost. To go on, run this loop again with the same sender.
-      Log.line("check the printer's cable: {e}")
+      Log.line("check the printer's cable and its paper roll: {e}")
       break
     }
   }
@@ -65,15 +65,17 @@ This prints `3 rows in 20.834ms`.
 |-|-|
 | `Sender.new(row_size)`, `CheckedPrinter.new(row_size, baud)` | Make the two ends, for rows of 1 to 250 bytes. Any other size panics, so test one from outside with `CheckedRowSize.of`. |
 | `sender.add(dots)` | Takes more rows, at any time. It fails with `PartialRow` if bytes are left over, and then takes none. |
-| `sender.frame()` | Returns the bytes to send, or none once every row is confirmed. The first frame is empty, and opens the line. Each later one is filled when it's first asked for, with as many rows as fit. |
+| `sender.frame()` | Returns the bytes to send, or none once every row is confirmed. The first frame has no rows, and opens the line. Each later one is filled when it's first asked for, with as many rows as fit. |
 | `sender.hear(answer)` | Takes all that came back, which may be nothing. Anything but the confirming answer is a miss, and every eighth miss of one frame fails with `NotConfirmed`. |
 | `sender.cancel()` | Takes back every unconfirmed row but those of a frame that's out, and returns how many, which may be 0. It never fails. |
 | `sender.confirmed_rows`, `sender.unconfirmed_rows()` | How many rows are known to have printed, and how many aren't yet. |
 | `printer.receive(piece)` | Takes bytes from the line, in pieces of any size. |
-| `printer.quiet(edit paper)` | Says that the line has gone quiet, which ends a frame. It prints that frame if it's sound and expected, and returns the answer, which is empty if nothing had arrived. If the payload breaks the packet format, it prints nothing and fails with `Refused`, whose offset is within the payload. |
+| `printer.quiet(edit paper)` | Says that the line has gone quiet, which ends a frame. It prints that frame if it's sound and expected, and returns the answer, which is empty if nothing had arrived, or if the frame's size or check is wrong. If the payload breaks the packet format, it prints nothing and fails with `Refused`, whose offset is within the payload. If an opening frame is for another row size, it fails with `WrongRowSize`, which has `sender_size` and `printer_size`. A refused frame has no answer. |
 | `printer.time_on_line()`, `printer.bytes_on_line` | The time and the count of every byte received and every answer's bytes. They leave out bytes that never arrived, and the waits for a quiet. |
 
-A frame is its payload's length (one byte), its number (one byte), up to 255 bytes of whole packed rows, and the CRC-16/CCITT-FALSE of all those (two bytes, high first). Numbers count from 0, and 0 follows 255. An answer is the number that the printer now expects, and 255 minus that. An empty frame makes the printer forget its row above and expect the following number, so a till that restarts only needs a new Sender.
+A frame is its payload's length (one byte), its number (one byte), up to 255 bytes of whole packed rows, and the CRC-16/CCITT-FALSE of all those (two bytes, high first). Frames of rows count from 1, and 0 follows 255. An answer is the number that the printer now expects, and 255 minus that.
+
+The frame that opens the line is empty, and has the sender's row size in place of a number. If that's the printer's size too, the printer forgets its row above and expects number 1, so a till that restarts only needs a new Sender. If it isn't, the till hears nothing, and gets `NotConfirmed` as for a pulled cable.
 
 ### Cancelling a receipt
 A till may cancel at any time, and carry on with the same sender. Rows that are taken back count as never given, and nothing is added to the line.
@@ -114,7 +116,7 @@ A frame or an answer that's lost, cut short or changed in one byte does no harm.
 - **An answer with both bytes changed** can name another number, if the same bits flip in each. That can confirm a frame that never printed, so its rows are missing.
 - **Deliberate changes,** since anyone can work out a CRC.
 
-Nor does anything check that both ends have the same row size, or that the printer hasn't restarted.
+Nor does anything check that the printer hasn't restarted.
 
 ### Limits after a restart
 - **After a printer restarts, the till has to make a new Sender.** A sender never opens the line again by itself, and the printer now expects number 0, so the old sender's frames nearly always miss.
@@ -130,7 +132,7 @@ It makes up a receipt with a logo, lettering and a bar code, and sends it to the
     unpacked        26,352 bytes  27.4 s
     packed           4,898 bytes   5.1 s
     checked, clean   5,023 bytes   5.2 s
-    checked, noisy   5,858 bytes   6.1 s
+    checked, noisy   5,881 bytes   6.1 s
 
 ## The format
 A row is a series of packets that fill it exactly, and rows follow each other with nothing between them. Both ends have to know the row's size. A plain stream has no checksum, so a flipped bit can print wrong dots unless it's sent over a checked line.
@@ -188,19 +190,20 @@ These hold for every input and every width of row, in the vector code as well as
 The rules about the paper are proved for a sending loop like the one above (proved.stet). They assume that:
 - Each frame and answer arrives intact, is lost, loses its end, or has one byte changed.
 - Each sending is followed by one quiet, and the sender hears that quiet's answer before it sends again. Late answers aren't covered.
-- Both ends have the same row size, and the printer doesn't restart. It may have served another till before, if the line has gone quiet since.
+- The printer doesn't restart. It may have served another till before, if the line has gone quiet since.
 
 Then:
 - **After every turn, the paper has gained exactly the first rows given to the sender, including every confirmed one.** When there's no frame left, it has them all. The till may add or cancel rows at any time, and those that were taken back count as never given.
 - No row that `cancel` takes back has printed.
-- A turn with no damage always confirms its frame.
+- **A sender whose row size isn't the printer's has no row printed or confirmed.**
+- Where the row sizes are the same, a turn with no damage always confirms its frame.
 
 The rest hold whatever the line does:
 - Each payload is a shortest stream for its rows. The first frame is empty, and each later one is filled until the next waiting row wouldn't fit. A frame stays the same until it's confirmed.
 - `cancel` takes back every unconfirmed row but those of a frame that's out, and returns how many. It leaves alone the confirmed rows, whether the line is open, its numbers, and the frame that's out with its tries.
 - Only the exact answer confirms a frame. `hear` fails on every eighth miss of one frame and at no other time, and a miss changes nothing else. `add` fails exactly when the dots aren't whole rows, and then changes nothing.
-- Whatever arrives, the checked printer keeps at most 259 bytes of it. It prints exactly the frames that have the right size and CRC, have the expected number and follow the packet format. A refusal has the payload's first fault. A frame that's dropped or refused leaves the paper, the row above and the expected number alone.
-- An answer names the number that's expected, and the time is that of every byte received or answered.
+- Whatever arrives, the checked printer keeps at most 259 bytes of it. It prints exactly the frames that have the right size and CRC, have the expected number and follow the packet format. A refusal has the payload's first fault, or both row sizes. A frame that's dropped or refused leaves the paper, the row above and the expected number alone.
+- Only a sound frame is answered. An answer names the number that's expected, and the time is that of every byte received or answered.
 - `add`, `frame`, `hear`, `cancel`, `receive`, `quiet` and `time_on_line` always end. They never panic, unless memory runs out or a count of rows or bytes passes 2^56.
 
 ### Where the proofs stop

@@ -8,6 +8,15 @@ import ./line_meaning { following, is_sound, names, payload_of }
 import ./meaning { all_dots, first_fault, is_fault, is_line_time, is_valid }
 import ./printer { Baud, Printer, Refused }
 
+// A frame tried to open the line for rows of another size, such as those of another paper roll.
+pub data WrongRowSize { sender_size: u8, printer_size: CheckedRowSize }
+
+pub WrongRowSize is Shown {
+  fn text(self) -> Text {
+    "the sender's row size is {@sender_size}, but the printer's is {@printer_size}"
+  }
+}
+
 pub type CheckedPrinter {
   row_size: CheckedRowSize,
   baud: Baud,
@@ -77,10 +86,11 @@ pub fn CheckedPrinter.receive(edit self, piece: [u8]) {
 }
 
 // Treats what has arrived since the last quiet as one frame, and appends its rows to `paper` if
-// it's sound and expected. Returns the bytes to send back, which are empty if nothing had arrived.
+// it's sound and expected. Returns the bytes to send back, which are empty unless it's sound.
 //
-// If the payload is refused, none of its rows have printed, and there's no answer.
-pub fn CheckedPrinter.quiet(edit self, edit paper: List<u8>) -> List<u8> fails Refused {
+// If the frame is refused, none of its rows have printed, and there's no answer.
+pub fn CheckedPrinter.quiet(edit self, edit paper: List<u8>) -> List<u8>
+    fails Refused | WrongRowSize {
   spec sent = old @since_quiet
   spec payload = payload_of(sent)
   spec has_above = not (old self).last_row().is_empty()
@@ -90,13 +100,18 @@ pub fn CheckedPrinter.quiet(edit self, edit paper: List<u8>) -> List<u8> fails R
   claim terminates
   claim never panics except [count_is_full]
   claim before count_is_full() { old @bytes_on_line + 2 > 1 << 56 }
-  claim fails == (is_due and not is_valid(payload, 0, @row_size, has_above))
+  claim (fails Refused(_)) == (is_due and not is_valid(payload, 0, @row_size, has_above))
   claim if fails Refused { reason, offset } {
     is_fault(first_fault(payload, 0, @row_size, has_above), reason, offset)
   }
 
-  claim if is_opening {
-    paper == old paper and @last_row().is_empty() and @expected == following(sent[1])
+  claim (fails WrongRowSize(_)) == (is_opening and Int(sent[1]) != @row_size)
+  claim if fails WrongRowSize { sender_size, printer_size } {
+    sender_size == sent[1] and printer_size == @row_size
+  }
+
+  claim if is_opening and succeeds {
+    paper == old paper and @last_row().is_empty() and @expected == 1
   } else if is_due and succeeds {
     paper == old paper + all_dots(payload, 0, (old @decoder).held_row(), has_above)
       and @last_row() == paper.last_items(@row_size)
@@ -106,39 +121,42 @@ pub fn CheckedPrinter.quiet(edit self, edit paper: List<u8>) -> List<u8> fails R
   }
 
   claim if succeeds {
-    if sent.is_empty() { result.is_empty() } else { names(result, @expected) }
+    if is_sound(sent) { names(result, @expected) } else { result.is_empty() }
   }
 
-  claim @bytes_on_line == old @bytes_on_line + if fails or sent.is_empty() { 0 } else { 2 }
+  claim @bytes_on_line == old @bytes_on_line + if succeeds { result.size } else { 0 }
   claim @is_idle() and @row_size == old @row_size and @baud == old @baud
 
+  // A damaged frame has no answer, since one could confirm an opening frame of the wrong size.
   @since_quiet = proof_only([])
-  if replace(edit @arrived, List<u8>()) is some(bytes) {
-    if bytes.is_empty() { return [] }
-    if frame.decode(bytes) is some(sound) { @handle(sound, edit paper) }
-  }
+  bytes = replace(edit @arrived, List<u8>()) else return []
+  sound = frame.decode(bytes) else return []
+  @handle(sound, edit paper)
 
   answer = frame.answer(@expected)
   @count_bytes(answer.size)
   answer
 }
 
-fn CheckedPrinter.handle(edit self, sound: Frame, edit paper: List<u8>) fails Refused {
+fn CheckedPrinter.handle(edit self, sound: Frame, edit paper: List<u8>)
+    fails Refused | WrongRowSize {
   proved require @is_idle() and @decoder.bytes_received + sound.payload.size <= @bytes_on_line
 
   if sound.payload.is_empty() {
+    if sound.number != @row_size {
+      fail WrongRowSize { sender_size: sound.number, printer_size: @row_size }
+    }
+
     @decoder = Printer.new(@row_size)
+    @expected = 1
   } else if sound.number == @expected {
     // A Printer that refuses a row keeps the earlier ones and forgets its own, so a copy tries it.
     var trial = copy @decoder, dots = List<u8>()
     trial.print(sound.payload, edit dots)
     @decoder = trial
     paper.append(dots)
-  } else {
-    return
+    @expected = frame.number_after(sound.number)
   }
-
-  @expected = frame.number_after(sound.number)
 }
 
 fn CheckedPrinter.count_bytes(edit self, bytes: Size) {

@@ -2,6 +2,8 @@
 //
 //   a frame     the payload's length, the frame's number, the payload, and two bytes of check
 //   an answer   the number that the printer now expects, and 255 minus that
+//
+// The frame that opens the line has no payload, and has the sender's row size in place of a number.
 
 import ./line_meaning { crc, crc_step, is_sound, payload_of }
 import ./packet { RowSize }

@@ -172,7 +172,7 @@ pub fn exchange(
   }
 
   device.receive(arrived)
-  turn.answer = device.quiet(edit paper) catch Refused(_) {
+  turn.answer = device.quiet(edit paper) catch _ {
     turn.was_refused = true
     []
   }

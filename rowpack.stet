@@ -26,6 +26,7 @@ pub type CheckedRowSize = frame.CheckedRowSize
 pub type Sender = sender.Sender
 pub type NotConfirmed = sender.NotConfirmed
 pub type CheckedPrinter = checked_printer.CheckedPrinter
+pub type WrongRowSize = checked_printer.WrongRowSize
 
 // Packs a picture whose rows lie end to end in `dots`. The stream doesn't depend on what was
 // printed before it, so it can be kept and sent again, or joined to another.

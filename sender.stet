@@ -43,7 +43,7 @@ pub type Sender {
   // Whether the empty frame that comes first has been confirmed.
   is_open: Bool = false,
 
-  // The number of the frame that's out, or else of the next one.
+  // The number of the frame that's out, or else of the next one. The opening frame counts as 0.
   number: u8 = 0,
   out: FrameOut? = none,
   given_rows: Size = 0,
@@ -61,7 +61,7 @@ pub type Sender {
   claim are_payloads(@waiting, @given, @row_size, @framed_rows(), @given_rows)
   claim if @out is some(out) {
     is_sound(out.bytes)
-      and out.bytes[1] == @number
+      and out.bytes[1] == (if @is_open { Int(@number) } else { @row_size })
       and packs_rows(payload_of(out.bytes), @given, @row_size, @confirmed_rows, @framed_rows())
       and (out.rows > 0) == @is_open
       and out.misses < 8
@@ -203,7 +203,7 @@ pub fn Sender.frame(edit self) -> List<u8>? {
     prove every i in 0..@waiting.size { @waiting[i] == (old @waiting)[i + 1] }
   }
 
-  bytes = frame.encode(@number, payload.packets)
+  bytes = frame.encode(if @is_open { @number } else { u8(@row_size) }, payload.packets)
   @out = FrameOut { bytes, rows: payload.end - @confirmed_rows }
   @last_framed_row = payload.last_row
   bytes

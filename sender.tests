@@ -1,6 +1,6 @@
 fn opened(row_size: CheckedRowSize) -> Sender {
   var till = Sender(row_size)
-  expect till.frame() == frame.encode(0, [])
+  expect till.frame() == frame.encode(u8(row_size), [])
   till.hear([1, 0xfe])
   till
 }
@@ -32,7 +32,7 @@ test "answers are ignored while no frame is out" {
   till.add([5])
   till.hear([1, 0xfe])
   till.miss(20)
-  expect till.frame() == frame.encode(0, [])
+  expect till.frame() == frame.encode(1, [])
 
   till.hear([1, 0xfe])
   till.hear([2, 0xfd])
@@ -66,7 +66,7 @@ test "the opening frame can run out of tries too" {
   _ = till.frame()
   till.miss(7)
   expect till.hear([]) fails NotConfirmed { confirmed_rows: 0 }
-  expect till.frame() == frame.encode(0, [])
+  expect till.frame() == frame.encode(1, [])
 }
 
 test "a frame is full once the next row doesn't fit, even if a later one would" {

@@ -1,14 +1,16 @@
 // Both ends of a checked line together, in cases whose bytes were worked out by the owner.
 
 import codec
-import rowpack { CheckedPrinter, CheckedRowSize, NotConfirmed, PartialRow, Refused, Sender }
+import rowpack {
+  CheckedPrinter, CheckedRowSize, NotConfirmed, PartialRow, Refused, Sender, WrongRowSize,
+}
 
 fn hex(text: Str) -> List<u8> { codec.from_hex(text.replace(" ", "")) else panic("not hex") }
 
 const a = hex("ff ff ff ff")
 const b = hex("80 18 18 01")
 const c = hex("55 55 55 55")
-const open = hex("00 00 1d 0f")
+const open = hex("00 04 5d 8b")
 const abb = hex("08 01 c3 ff 83 80 18 18 01 03 69 e0")
 
 type Line { till: Sender, device: CheckedPrinter, paper: List<u8> = [] }
@@ -31,13 +33,19 @@ fn Line.new(row_size: CheckedRowSize = 4) -> Line {
   Line { till: Sender(row_size), device: CheckedPrinter(row_size) }
 }
 
+table opening_frame(row_size: CheckedRowSize) -> List<u8> {
+  4    => open
+  48   => hex("00 30 2b 5c")
+  250  => hex("00 fa 53 5a")
+  else => panic("no case has that row size")
+}
+
 // The sender has been given the dots, and its opening frame has been confirmed.
 fn opened(dots: [u8], row_size: CheckedRowSize = 4) -> Line {
   var line = Line(row_size)
   line.till.add(dots)
-  expect line.till.frame() == open
-  expect line.deliver(open) == hex("01 fe")
-  line.till.hear(hex("01 fe"))
+  expect line.till.frame() == opening_frame(row_size)
+  expect line.turn() == hex("01 fe")
   line
 }
 
@@ -61,9 +69,9 @@ test "a clean line" {
 test "a damaged frame, and a lost answer" {
   var line = opened(a + b + b)
   expect line.till.frame() == abb
-  expect line.deliver(hex("08 01 c3 fe 83 80 18 18 01 03 69 e0")) == hex("01 fe")
+  expect line.deliver(hex("08 01 c3 fe 83 80 18 18 01 03 69 e0")) == []
   expect line.paper == []
-  line.till.hear(hex("01 fe"))
+  line.till.hear([])
 
   expect line.till.frame() == abb
   expect line.deliver(abb) == hex("02 fd")
@@ -74,7 +82,7 @@ test "a damaged frame, and a lost answer" {
   expect line.deliver(abb) == hex("02 fd")
   line.till.hear(hex("02 fd"))
   expect line.paper == a + b + b and line.till.confirmed_rows == 3
-  expect line.device.bytes_on_line == 48 and line.device.time_on_line() == 50ms
+  expect line.device.bytes_on_line == 46 and line.device.time_on_line() == 47_917us
 }
 
 test "rows that come while a frame is out" {
@@ -148,7 +156,7 @@ test "a sound frame with a bad packet" {
 
 test "babble, and a till that restarts" {
   var line = after_clean_line()
-  expect line.deliver(List.filled(1_000_000, u8(0xff))) == hex("02 fd")
+  expect line.deliver(List.filled(1_000_000, u8(0xff))) == []
   expect line.paper == a + b + b
   expect line.device.quiet(edit line.paper) == []
 
@@ -161,7 +169,7 @@ test "babble, and a till that restarts" {
   }
 
   expect line.paper == a + b + b + b
-  expect line.device.bytes_on_line == 1_000_039
+  expect line.device.bytes_on_line == 1_000_037
 }
 
 test "a voided sale" {
@@ -267,11 +275,24 @@ test "cancelling keeps the frame that's out, whether or not it has printed" {
 test "the wrong roll" {
   var line = Line { till: Sender(48), device: CheckedPrinter(72) }
   line.till.add(List.filled_by(6 * 24, at => u8(at / 24 + 1)))
-  for _ in 0..7 {
-    frame = line.till.frame() else break
-    answer = line.deliver(frame) catch _ { [] }
-    line.till.hear(answer)
+  for sending in 1..=8 {
+    expect line.till.frame() == opening_frame(48)
+    expect line.deliver(opening_frame(48)) fails WrongRowSize { sender_size: 48, printer_size: 72 }
+    if sending < 8 { line.till.hear([]) }
   }
 
+  expect line.till.hear([]) fails NotConfirmed { confirmed_rows: 0 }
   expect line.till.confirmed_rows == 0 and line.paper == []
+  expect line.till.unconfirmed_rows() == 3
+  expect line.device.bytes_on_line == 32 and line.device.time_on_line() == 33_334us
+  expect line.deliver(hex("00 00 1d 0f")) fails WrongRowSize { sender_size: 0, printer_size: 72 }
+}
+
+test "the wrong roll, on a line that's open" {
+  var line = Line(72)
+  expect line.deliver(hex("00 48 d4 c3")) == hex("01 fe")
+  expect line.deliver(hex("00 30 2b")) == []
+  expect line.deliver(hex("00 30 2b 5c")) fails WrongRowSize { sender_size: 48, printer_size: 72 }
+  expect line.deliver(hex("04 01 ff 00 c7 00 66 80")) == hex("02 fd")
+  expect line.paper == List.filled(72, u8(0)) and line.device.bytes_on_line == 23
 }

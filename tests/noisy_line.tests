@@ -2,7 +2,7 @@
 
 import crc
 import random
-import rowpack { CheckedPrinter, CheckedRowSize, NotConfirmed, Sender }
+import rowpack { CheckedPrinter, CheckedRowSize, NotConfirmed, Refused, Sender, WrongRowSize }
 import ../demo/noise
 import ./drawn { row_under }
 import ./plain
@@ -65,7 +65,9 @@ fn check_noisy_line(
 
   payloads = frames.map(frame => copy frame[2..frame.size - 2])
   expect payloads.join([]) == rowpack.pack(given, row_size)
-  for number, frame in frames { expect frame == plain_frame(number, payloads[number]) }
+  for number, frame in frames {
+    expect frame == plain_frame(if number == 0 { row_size } else { number }, payloads[number])
+  }
 }
 
 fn any_checked_size(edit rng: random.Rng) -> CheckedRowSize {
@@ -109,25 +111,29 @@ test "a sender of another row size has nothing printed or confirmed" (seed: u64)
   till.add(rng.bytes(other_size * rng.between(1, 12)))
   for _ in 0..20 {
     device.receive(noise.carry(till.frame() else [], 0.5, edit rng))
-    answer = device.quiet(edit paper) catch _ { [] }
+    answer = device.quiet(edit paper) catch WrongRowSize(_) { [] }
     till.hear(noise.carry(answer, 0.5, edit rng)) catch NotConfirmed(_) {}
     expect paper == [] and till.confirmed_rows == 0
   }
 }
 
-test "a damaged opening frame does no harm where the printer already expects number 1" {
+test "a damaged opening frame isn't confirmed, even where the printer already expects number 1" {
   var till = Sender(2), device = CheckedPrinter(2), paper = List<u8>()
-  device.receive(plain_frame(0, [0x81, 1, 2]))
+  device.receive(plain_frame(2, []))
   _ = device.quiet(edit paper)
 
-  // Its answer looks like a confirmation, so the printer keeps the old row, but nothing copies it.
   till.add([1, 2, 1, 3])
   _ = till.frame()
   device.receive([0])
   till.hear(device.quiet(edit paper))
-  device.receive(till.frame() else [])
-  till.hear(device.quiet(edit paper))
-  expect paper == [1, 2, 1, 2, 1, 3] and till.confirmed_rows == 2
+  expect till.frame() == plain_frame(2, [])
+
+  while till.frame() is some(frame) {
+    device.receive(frame)
+    till.hear(device.quiet(edit paper))
+  }
+
+  expect paper == [1, 2, 1, 3] and till.confirmed_rows == 2
 }
 
 test "the checked printer does what a plain one does, whatever arrives" (seed: u64) {
@@ -138,51 +144,63 @@ test "the checked printer does what a plain one does, whatever arrives" (seed: u
     // These bytes often make whole rows, and often don't.
     likely: [u8] = [0x00, 0xc0, u8(row_size - 1), u8(0xbf + row_size), u8(0xbf + row_size), 0x81]
     payload = List.filled_by(rng.below(6), _ => likely[rng.below(likely.size)])
-    number = if rng.chance(0.8) { expected } else { rng.below(256) }
+    usual = if payload.is_empty() { row_size } else { expected }
+    number = if rng.chance(0.8) { usual } else { rng.below(256) }
     sent = plain_frame(number, payload)
     arrived = noise.carry(sent, 0.2, edit rng) + rng.bytes(if rng.chance(0.05) { 300 } else { 0 })
 
     var wanted = plain.Printed { dots: [] }
-    if arrived == sent and (payload.is_empty() or number == expected) {
+    is_wrong_size = arrived == sent and payload.is_empty() and number != row_size
+    if arrived == sent and number == usual {
       wanted = plain.print(payload, row_size, above)
       if wanted.refusal is none {
         above = wanted.dots.last_items(row_size)
-        expected = (number + 1) % 256
+        expected = if payload.is_empty() { 1 } else { (number + 1) % 256 }
       } else {
         wanted.dots.clear()
       }
     }
 
-    var printed = plain.Printed { dots: [] }
+    var printed = plain.Printed { dots: [] }, sizes: (Int, Int)? = none
     device.receive(arrived)
     answer = device.quiet(edit printed.dots) catch e {
-      printed.refusal = (e.reason.name, e.offset)
+      match e {
+        Refused(bad) => printed.refusal = (bad.reason.name, bad.offset)
+        WrongRowSize(bad) => sizes = (bad.sender_size, bad.printer_size)
+      }
+
       []
     }
 
-    is_answered = not arrived.is_empty() and wanted.refusal is none
+    is_answered = arrived == sent and wanted.refusal is none and not is_wrong_size
     carried += arrived.size + answer.size
     expect printed == wanted and device.bytes_on_line == carried
+    expect sizes == if is_wrong_size { (number, row_size) } else { none }
     expect answer == if is_answered { [u8(expected), u8(255 - expected)] } else { [] }
   }
 }
 
-// README.md warns of these three.
+// README.md warns of these.
 
 test "four flipped bits can get past a frame's check" {
-  var device = CheckedPrinter(3), paper = List<u8>(), frame = plain_frame(0, [0x82, 0, 0, 0])
+  var device = CheckedPrinter(3), paper = List<u8>(), frame = plain_frame(1, [0x82, 0, 0, 0])
+  device.receive(plain_frame(3, []))
+  _ = device.quiet(edit paper)
+
   frame[3..6].copy_from([0x01, 0x10, 0x21])
   device.receive(frame)
-  expect device.quiet(edit paper) == [1, 0xfe]
+  expect device.quiet(edit paper) == [2, 0xfd]
   expect paper == [0x01, 0x10, 0x21]
 }
 
 test "the same bit flipped in both of an answer's bytes can confirm a dropped frame" {
   var till = Sender(1), device = CheckedPrinter(1), paper = List<u8>()
   _ = till.frame()
-  device.receive([0])
-  till.hear(device.quiet(edit paper).map(byte => byte ^ 1))
-  expect till.frame() is none
+  till.hear([1, 0xfe])
+  till.add([7])
+  device.receive(till.frame() else [])
+  till.hear(device.quiet(edit paper).map(byte => byte ^ 2))
+  expect till.confirmed_rows == 1 and paper == []
 }
 
 test "a printer that has restarted confirms frame 255 without printing it" {
