@@ -296,3 +296,22 @@ test "the wrong roll, on a line that's open" {
   expect line.deliver(hex("04 01 ff 00 c7 00 66 80")) == hex("02 fd")
   expect line.paper == List.filled(72, u8(0)) and line.device.bytes_on_line == 23
 }
+
+test "a restart at frame 255" {
+  var line = opened([])
+  for _ in 0..254 {
+    line.till.add(a)
+    _ = line.turn()
+  }
+
+  line.till.add(b)
+  last = hex("05 ff 83 80 18 18 01 bd d5")
+  expect line.till.frame() == last
+
+  line.device = CheckedPrinter(4)
+  line.paper.clear()
+  line.till.hear(line.deliver(last)) catch _ {}
+  expect line.paper == []
+  expect line.till.confirmed_rows == 254 and line.till.unconfirmed_rows() == 1
+  expect line.till.frame() == last
+}

@@ -202,15 +202,3 @@ test "the same bit flipped in both of an answer's bytes can confirm a dropped fr
   till.hear(device.quiet(edit paper).map(byte => byte ^ 2))
   expect till.confirmed_rows == 1 and paper == []
 }
-
-test "a printer that has restarted confirms frame 255 without printing it" {
-  var till = Sender(1), device = CheckedPrinter(1), paper = List<u8>()
-  for number in 0..=255 {
-    if number > 0 { till.add([7]) }
-    if number == 255 { device = CheckedPrinter(1) }
-    device.receive(till.frame() else [])
-    till.hear(device.quiet(edit paper))
-  }
-
-  expect till.confirmed_rows == 255 and paper.size == 254
-}
