@@ -5,8 +5,8 @@ import ./line_meaning { following, may_arrive_as, names }
 import ./proofs/damage { damage_shows }
 import ./proofs/joining { all_or_nothing, joined_prints }
 import ./rowpack {
-  CheckedPrinter, CheckedRowSize, NotConfirmed, pack, Packer, PartialRow, Printer, Refused, RowSize,
-  Sender, unpack,
+  Baud, CheckedPrinter, CheckedRowSize, NotConfirmed, pack, Packer, PartialRow, Printer, Refused,
+  RowSize, Sender, unpack,
 }
 
 // Whether the printer has the row that the packer may copy from. A new packer needs none, so it's
@@ -92,7 +92,7 @@ pub proof fn wrong_roll_prints_nothing(
 }
 
 // While they're linked, the paper has gained exactly the first rows that the sender was given and
-// hasn't taken back, including every confirmed one. The next four laws say that they start linked,
+// hasn't taken back, including every confirmed one. The next five laws say that they start linked,
 // and stay so.
 pub proof fn paper_is_right(till: Sender, device: CheckedPrinter, paper: [u8], earlier: [u8]) {
   require are_linked(till, device, paper, earlier)
@@ -127,6 +127,22 @@ pub fn cancel(edit till: Sender, device: CheckedPrinter, paper: [u8], earlier: [
   claim paper.is_prefix_of(earlier + till.given_dots())
 
   till.cancel()
+}
+
+// The printer may restart at any time, even with another roll. One that restarts just before a
+// quiet has lost that frame, and `hear` doesn't touch it, so this covers restarts within a turn.
+pub fn restart_printer(
+  till: Sender,
+  edit device: CheckedPrinter,
+  row_size: CheckedRowSize,
+  baud: Baud,
+  paper: [u8],
+  earlier: [u8],
+) {
+  proved require are_linked(till, device, paper, earlier)
+  claim are_linked(till, device, paper, earlier)
+
+  device = CheckedPrinter.new(row_size, baud)
 }
 
 // One turn of the till's loop, in which the printer gets `arrived`, and the sender may cancel and

@@ -90,6 +90,36 @@ test "the paper and the payloads are right whenever a till cancels" (seed: u64) 
   }
 }
 
+test "the paper is right at every step, however often the printer restarts" (seed: u64) {
+  var rng = random.new(seed)
+  row_size = rng.between(1, 4)
+  var till = Sender(row_size), device = CheckedPrinter(row_size)
+  var given = List<u8>(), paper = List<u8>()
+
+  // Each frame has one row, and the restarts begin either early or as the numbers wrap.
+  calm_rows = if rng.chance(0.2) { rng.between(252, 257) } else { rng.below(3) }
+  var rough_turns = 0
+  while rough_turns < 30 {
+    if till.unconfirmed_rows() == 0 {
+      given.extend(rng.bytes(row_size))
+      till.add(given.last_items(row_size))
+    }
+
+    if till.confirmed_rows >= calm_rows { rough_turns += 1 }
+    chance = if rough_turns > 0 { 0.3 } else { 0.0 }
+    device.receive(noise.carry(till.frame() else [], chance, edit rng))
+    if rng.chance(chance / 2.0) { device = CheckedPrinter(row_size) }
+    answer = device.quiet(edit paper)
+    if rng.chance(chance / 2.0) { device = CheckedPrinter(row_size) }
+    till.hear(noise.carry(answer, chance, edit rng)) catch e {
+      expect e.confirmed_rows == till.confirmed_rows
+    }
+
+    expect given.starts_with(paper) and paper.size % row_size == 0
+    expect paper.size >= till.confirmed_rows * row_size
+  }
+}
+
 test "a sender of another row size has nothing printed or confirmed" (seed: u64) {
   var rng = random.new(seed)
 
