@@ -18,6 +18,7 @@
 12. A sender's confirmed and unconfirmed rows add up to the rows given, less those that it said it took back.
 13. Cancelling adds nothing to the line. A sender opens the line just once, and its numbers carry on.
 14. While each frame and answer arrives intact, lost, cut short or with one byte changed, and no answer is late, a sender whose row size isn't the printer's has no row printed or confirmed, whatever the printer did before.
+15. On such a line, however often the printer restarts, one sender's rows print in order, each once at most, and every confirmed row has printed.
 
 ## Other rules
 - Nothing lies above a first row, so it never copies.

@@ -77,6 +77,8 @@ A frame is its payload's length (one byte), its number (one byte), up to 255 byt
 
 The frame that opens the line is empty, and has the sender's row size in place of a number. If that's the printer's size too, the printer forgets its row above and expects number 1, so a till that restarts only needs a new Sender. If it isn't, the till hears nothing, and gets `NotConfirmed` as for a pulled cable.
 
+A new printer expects no number until it has accepted an opening frame. It drops a frame of rows, and answers `3f 3f 3f`, which means "out of step".
+
 ### Cancelling a receipt
 A till may cancel at any time, and carry on with the same sender. Rows that are taken back count as never given, and nothing is added to the line.
 
@@ -113,14 +115,11 @@ This prints `346 rows taken back, 255 printed`.
 ### What the check can miss
 A frame or an answer that's lost, cut short or changed in one byte does no harm. Worse damage can get through:
 - **A frame with two or more changed bytes** passes about once in 65,536 times, if the damage is random. It can then print wrong dots, which later rows may copy, and still be confirmed. Four flipped bits can be enough. The same goes for babble of just the right size, and for a frame that's cut short and also has its length changed to match.
-- **An answer with both bytes changed** can name another number, if the same bits flip in each. That can confirm a frame that never printed, so its rows are missing.
+- **An answer that's both cut short and changed,** or noise where there was no answer, can look like the confirming one. That confirms a frame that never printed, so its rows are missing.
 - **Deliberate changes,** since anyone can work out a CRC.
 
-Nor does anything check that the printer hasn't restarted.
-
 ### Limits after a restart
-- **After a printer restarts, the till has to make a new Sender.** A sender never opens the line again by itself, and the printer now expects number 0, so the old sender's frames nearly always miss.
-- **A restarted printer falsely confirms frame 255.** If that's the frame that's out, the printer drops it, but its answer `00 ff` confirms it, so its rows are missing.
+- **After a printer restarts, the till has to make a new Sender.** A sender never opens the line again by itself, so all its frames miss.
 - **A till that gives its unconfirmed rows to a new Sender may print one frame's rows twice.** The frame that was out may have printed, with only its answers lost. Unless the printer has restarted, going on with the same Sender is safe.
 
 ## The demo
@@ -190,20 +189,20 @@ These hold for every input and every width of row, in the vector code as well as
 The rules about the paper are proved for a sending loop like the one above (proved.stet). They assume that:
 - Each frame and answer arrives intact, is lost, loses its end, or has one byte changed.
 - Each sending is followed by one quiet, and the sender hears that quiet's answer before it sends again. Late answers aren't covered.
-- The printer doesn't restart. It may have served another till before, if the line has gone quiet since.
+- The printer may have served another till before, if the line has gone quiet since.
 
 Then:
-- **After every turn, the paper has gained exactly the first rows given to the sender, including every confirmed one.** When there's no frame left, it has them all. The till may add or cancel rows at any time, and those that were taken back count as never given.
+- **After every turn, the paper has gained exactly the first rows given to the sender, including every confirmed one.** When there's no frame left, it has them all. The printer may restart, and the till may add or cancel rows, at any time. Rows that were taken back count as never given.
 - No row that `cancel` takes back has printed.
 - **A sender whose row size isn't the printer's has no row printed or confirmed.**
-- Where the row sizes are the same, a turn with no damage always confirms its frame.
+- With the same row size and no restart, a turn with no damage always confirms its frame.
 
 The rest hold whatever the line does:
 - Each payload is a shortest stream for its rows. The first frame is empty, and each later one is filled until the next waiting row wouldn't fit. A frame stays the same until it's confirmed.
 - `cancel` takes back every unconfirmed row but those of a frame that's out, and returns how many. It leaves alone the confirmed rows, whether the line is open, its numbers, and the frame that's out with its tries.
 - Only the exact answer confirms a frame. `hear` fails on every eighth miss of one frame and at no other time, and a miss changes nothing else. `add` fails exactly when the dots aren't whole rows, and then changes nothing.
 - Whatever arrives, the checked printer keeps at most 259 bytes of it. It prints exactly the frames that have the right size and CRC, have the expected number and follow the packet format. A refusal has the payload's first fault, or both row sizes. A frame that's dropped or refused leaves the paper, the row above and the expected number alone.
-- Only a sound frame is answered. An answer names the number that's expected, and the time is that of every byte received or answered.
+- Only a sound frame is answered. An answer names the number that's expected, or is "out of step" if none is, and the time is that of every byte received or answered.
 - `add`, `frame`, `hear`, `cancel`, `receive`, `quiet` and `time_on_line` always end. They never panic, unless memory runs out or a count of rows or bytes passes 2^56.
 
 ### Where the proofs stop

@@ -4,7 +4,7 @@
 must only panic explicitly
 
 import ./frame { CheckedRowSize, Frame }
-import ./line_meaning { following, is_sound, names, payload_of }
+import ./line_meaning { following, is_sound, names, payload_of, says_out_of_step }
 import ./meaning { all_dots, first_fault, is_fault, is_line_time, is_valid }
 import ./printer { Baud, Printer, Refused }
 
@@ -23,7 +23,9 @@ pub type CheckedPrinter {
 
   // Decodes the payloads, and holds the row above.
   decoder: Printer,
-  expected: u8 = 0,
+
+  // None until it has accepted an opening frame, since it may have restarted during any other.
+  expected: u8? = none,
 
   // What has arrived since the last quiet, or none once that's more than any frame.
   arrived: List<u8>? = List<u8>(),
@@ -47,14 +49,14 @@ pub type CheckedPrinter {
 
 pub fn CheckedPrinter.new(row_size: CheckedRowSize, baud: Baud = 9600) -> CheckedPrinter {
   claim result.row_size == row_size and result.baud == baud and result.bytes_on_line == 0
-  claim result.expected == 0 and result.last_row().is_empty() and result.is_idle()
+  claim result.expected is none and result.last_row().is_empty() and result.is_idle()
 
   CheckedPrinter { row_size, baud, decoder: Printer.new(row_size) }
 }
 
 pub spec fn CheckedPrinter.width(self) -> Int { @row_size }
 
-pub spec fn CheckedPrinter.expected_number(self) -> u8 { @expected }
+pub spec fn CheckedPrinter.expected_number(self) -> u8? { @expected }
 
 pub spec fn CheckedPrinter.is_idle(self) -> Bool { @since_quiet.is_empty() }
 
@@ -99,7 +101,7 @@ pub fn CheckedPrinter.quiet(edit self, edit paper: List<u8>) -> List<u8>
 
   claim terminates
   claim never panics except [count_is_full]
-  claim before count_is_full() { old @bytes_on_line + 2 > 1 << 56 }
+  claim before count_is_full() { old @bytes_on_line + 3 > 1 << 56 }
   claim (fails Refused(_)) == (is_due and not is_valid(payload, 0, @row_size, has_above))
   claim if fails Refused { reason, offset } {
     is_fault(first_fault(payload, 0, @row_size, has_above), reason, offset)
@@ -121,7 +123,13 @@ pub fn CheckedPrinter.quiet(edit self, edit paper: List<u8>) -> List<u8>
   }
 
   claim if succeeds {
-    if is_sound(sent) { names(result, @expected) } else { result.is_empty() }
+    if not is_sound(sent) {
+      result.is_empty()
+    } else if @expected is some(number) {
+      names(result, number)
+    } else {
+      says_out_of_step(result)
+    }
   }
 
   claim @bytes_on_line == old @bytes_on_line + if succeeds { result.size } else { 0 }
@@ -133,7 +141,7 @@ pub fn CheckedPrinter.quiet(edit self, edit paper: List<u8>) -> List<u8>
   sound = frame.decode(bytes) else return []
   @handle(sound, edit paper)
 
-  answer = frame.answer(@expected)
+  answer = if @expected is some(number) { frame.answer(number) } else { copy frame.out_of_step }
   @count_bytes(answer.size)
   answer
 }

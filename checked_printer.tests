@@ -26,6 +26,15 @@ fn Bench.expect_unchanged(edit self) {
   expect @paper == [1, 2, 1, 2]
 }
 
+test "a new printer prints no frame of rows, whatever its number" {
+  var bench = Bench {}
+  for number in 0..=255 {
+    expect bench.send(frame.encode(u8(number), [0xc1, 9])) == [0x3f, 0x3f, 0x3f]
+  }
+
+  expect bench.paper == [] and bench.device.bytes_on_line == 256 * (6 + 3)
+}
+
 test "a frame prints at the quiet, however it was divided" {
   var bench = opened()
   for piece in frame.encode(1, [0x81, 1, 2, 0x01]).chunks(each(1..=8)) {

@@ -2,6 +2,7 @@
 //
 //   a frame     the payload's length, the frame's number, the payload, and two bytes of check
 //   an answer   the number that the printer now expects, and 255 minus that
+//   or else     `3f 3f 3f`, which means "out of step"
 //
 // The frame that opens the line has no payload, and has the sender's row size in place of a number.
 
@@ -49,6 +50,10 @@ pub fn decode(bytes: [u8]) -> Frame? {
 pub fn number_after(number: u8) -> u8 { number +% 1 }
 
 pub fn answer(expected: u8) -> List<u8> { [expected, 255 - expected] }
+
+// It's longer than any other answer, and no two of its bytes add up to 255. So neither kind becomes
+// the other by being cut short or having one byte changed.
+pub const out_of_step: [u8] = [0x3f, 0x3f, 0x3f]
 
 // CRC-16/CCITT-FALSE. std's HighCrc gives the same, but nothing is proved of it, and the line
 // depends on every changed byte being caught.

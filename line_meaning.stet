@@ -42,6 +42,10 @@ pub spec fn names(bytes: [u8], number: u8) -> Bool {
   bytes.size == 2 and bytes[0] == number and Int(bytes[0]) + Int(bytes[1]) == 255
 }
 
+pub spec fn says_out_of_step(bytes: [u8]) -> Bool {
+  bytes.size == 3 and bytes[0] == 0x3f and bytes[1] == 0x3f and bytes[2] == 0x3f
+}
+
 // Whether what was sent has arrived intact, lost, cut short or with one byte changed.
 pub spec fn may_arrive_as(sent: [u8], arrived: [u8]) -> Bool {
   arrived.is_prefix_of(sent)

@@ -66,11 +66,20 @@ pub proof fn damage_is_caught(number: u8, payload: [u8], arrived: [u8]) {
   damage_shows(frame.encode(number, payload), arrived)
 }
 
+// Whether the printer has restarted since it accepted this sender's opening frame.
+pub spec fn has_forgotten(device: CheckedPrinter, till: Sender) -> Bool {
+  till.has_opened() and device.expected_number() is none
+}
+
 // Whether the two ends of a checked line agree with each other and with the paper, which held
 // `earlier` before this sender began. The printer is a frame ahead when its answer hasn't got back.
 pub spec fn are_linked(till: Sender, device: CheckedPrinter, paper: [u8], earlier: [u8]) -> Bool {
   if not device.is_idle() { return false }
   if not till.has_opened() { return paper == earlier }
+  if has_forgotten(device, till) {
+    return paper == earlier + till.confirmed_dots() or paper == earlier + till.framed_dots()
+  }
+
   if till.width() != device.width() { return false }
 
   is_ahead = till.has_frame_out() and device.expected_number() == following(till.frame_number())
@@ -80,15 +89,17 @@ pub spec fn are_linked(till: Sender, device: CheckedPrinter, paper: [u8], earlie
     and (printed.is_empty() or device.last_row() == printed.last_items(till.width()))
 }
 
-// A sender whose row size isn't the printer's has no row printed or confirmed.
+// A sender whose row size isn't the printer's has no row printed or confirmed. It never opens the
+// line, so that's still so if the printer restarts.
 pub proof fn wrong_roll_prints_nothing(
   till: Sender,
   device: CheckedPrinter,
   paper: [u8],
   earlier: [u8],
 ) {
-  require are_linked(till, device, paper, earlier), till.width() != device.width()
-  claim paper == earlier and till.confirmed_rows == 0
+  require are_linked(till, device, paper, earlier), not has_forgotten(device, till)
+  require till.width() != device.width()
+  claim paper == earlier and till.confirmed_rows == 0 and not till.has_opened()
 }
 
 // While they're linked, the paper has gained exactly the first rows that the sender was given and
@@ -106,6 +117,7 @@ pub proof fn paper_is_right(till: Sender, device: CheckedPrinter, paper: [u8], e
 pub fn start_till(row_size: CheckedRowSize, device: CheckedPrinter, paper: [u8]) -> Sender {
   proved require device.is_idle()
   claim are_linked(result, device, paper, paper) and result.given_dots().is_empty()
+  claim not has_forgotten(device, result)
 
   Sender.new(row_size)
 }
@@ -113,6 +125,7 @@ pub fn start_till(row_size: CheckedRowSize, device: CheckedPrinter, paper: [u8])
 pub fn give(edit till: Sender, dots: [u8], device: CheckedPrinter, paper: [u8], earlier: [u8]) {
   proved require are_linked(till, device, paper, earlier)
   claim are_linked(till, device, paper, earlier)
+  claim has_forgotten(device, till) == has_forgotten(device, old till)
 
   till.add(dots) catch PartialRow(_) {}
 }
@@ -123,6 +136,7 @@ pub fn cancel(edit till: Sender, device: CheckedPrinter, paper: [u8], earlier: [
 
   spec given = (old till).given_dots()
   claim are_linked(till, device, paper, earlier)
+  claim has_forgotten(device, till) == has_forgotten(device, old till)
   claim till.given_dots() == given[..given.size - result * till.width()]
   claim paper.is_prefix_of(earlier + till.given_dots())
 
@@ -141,6 +155,7 @@ pub fn restart_printer(
 ) {
   proved require are_linked(till, device, paper, earlier)
   claim are_linked(till, device, paper, earlier)
+  claim has_forgotten(device, till) == till.has_opened()
 
   device = CheckedPrinter.new(row_size, baud)
 }
@@ -160,7 +175,9 @@ pub fn exchange(
   proved require are_linked(till, device, paper, earlier)
 
   claim if result is none {
-    are_linked(till, device, paper, earlier) and paper == earlier + till.given_dots()
+    are_linked(till, device, paper, earlier)
+      and has_forgotten(device, till) == has_forgotten(old device, old till)
+      and paper == earlier + till.given_dots()
   }
 
   claim till.width() == (old till).width() and device.width() == (old device).width()
@@ -168,12 +185,14 @@ pub fn exchange(
       and may_arrive_as(turn.frame, arrived)
       and may_arrive_as(turn.answer, heard) {
     are_linked(till, device, paper, earlier)
+      and has_forgotten(device, till) == has_forgotten(old device, old till)
       and (till.width() != device.width() or not turn.was_refused)
   }
 
-  // Where the row sizes are the same, a turn with no damage always confirms its frame.
+  // With the same row size and no restart, a turn with no damage always confirms its frame.
   claim if result is some(turn)
       and till.width() == device.width()
+      and not has_forgotten(old device, old till)
       and arrived == turn.frame
       and heard == turn.answer {
     till.has_opened()

@@ -169,19 +169,20 @@ test "a damaged opening frame isn't confirmed, even where the printer already ex
 test "the checked printer does what a plain one does, whatever arrives" (seed: u64) {
   var rng = random.new(seed)
   row_size = rng.between(1, 4)
-  var device = CheckedPrinter(row_size), above = List<u8>(), expected = 0, carried = 0
+  var device = CheckedPrinter(row_size), above = List<u8>(), carried = 0
+  var expected: Int? = none
   for _ in 0..60 {
     // These bytes often make whole rows, and often don't.
     likely: [u8] = [0x00, 0xc0, u8(row_size - 1), u8(0xbf + row_size), u8(0xbf + row_size), 0x81]
     payload = List.filled_by(rng.below(6), _ => likely[rng.below(likely.size)])
-    usual = if payload.is_empty() { row_size } else { expected }
-    number = if rng.chance(0.8) { usual } else { rng.below(256) }
+    right_number = if payload.is_empty() { some(row_size) } else { expected }
+    number = if rng.chance(0.8) { right_number else rng.below(2) } else { rng.below(256) }
     sent = plain_frame(number, payload)
     arrived = noise.carry(sent, 0.2, edit rng) + rng.bytes(if rng.chance(0.05) { 300 } else { 0 })
 
     var wanted = plain.Printed { dots: [] }
     is_wrong_size = arrived == sent and payload.is_empty() and number != row_size
-    if arrived == sent and number == usual {
+    if arrived == sent and number == right_number {
       wanted = plain.print(payload, row_size, above)
       if wanted.refusal is none {
         above = wanted.dots.last_items(row_size)
@@ -206,7 +207,14 @@ test "the checked printer does what a plain one does, whatever arrives" (seed: u
     carried += arrived.size + answer.size
     expect printed == wanted and device.bytes_on_line == carried
     expect sizes == if is_wrong_size { (number, row_size) } else { none }
-    expect answer == if is_answered { [u8(expected), u8(255 - expected)] } else { [] }
+    expect answer
+      == if not is_answered {
+        []
+      } else if expected is some(next) {
+        [u8(next), u8(255 - next)]
+      } else {
+        [0x3f, 0x3f, 0x3f]
+      }
   }
 }
 
@@ -223,12 +231,15 @@ test "four flipped bits can get past a frame's check" {
   expect paper == [0x01, 0x10, 0x21]
 }
 
-test "the same bit flipped in both of an answer's bytes can confirm a dropped frame" {
+test "an answer that's both cut short and changed can confirm a dropped frame" {
   var till = Sender(1), device = CheckedPrinter(1), paper = List<u8>()
-  _ = till.frame()
-  till.hear([1, 0xfe])
-  till.add([7])
-  device.receive(till.frame() else [])
-  till.hear(device.quiet(edit paper).map(byte => byte ^ 2))
-  expect till.confirmed_rows == 1 and paper == []
+  for number in 0..=62 {
+    if number > 0 { till.add([7]) }
+    if number == 62 { device = CheckedPrinter(1) }
+    device.receive(till.frame() else [])
+    answer = device.quiet(edit paper)
+    till.hear(if number == 62 { [answer[0], ~answer[1]] } else { answer })
+  }
+
+  expect till.confirmed_rows == 62 and paper.size == 61
 }
