@@ -315,3 +315,16 @@ test "a restart at frame 255" {
   expect line.till.confirmed_rows == 254 and line.till.unconfirmed_rows() == 1
   expect line.till.frame() == last
 }
+
+test "a sender that's ahead of the printer" {
+  var line = opened(b)
+  _ = line.till.frame()
+  line.till.hear(hex("02 fd"))
+  expect line.till.confirmed_rows == 1
+
+  line.till.add(c)
+  expect line.till.frame() == hex("02 02 c3 55 4e 9f")
+  expect line.deliver(hex("02 02 c3 55 4e 9f")) == hex("3f 3f 3f")
+  expect line.paper == []
+  expect line.till.hear(hex("3f 3f 3f")) fails _
+}
