@@ -6,7 +6,7 @@ import ./proofs/damage { damage_shows }
 import ./proofs/joining { all_or_nothing, joined_prints }
 import ./rowpack {
   Baud, CheckedPrinter, CheckedRowSize, NotConfirmed, pack, Packer, PartialRow, Printer, Refused,
-  RowSize, Sender, unpack,
+  RowSize, Sender, unpack, WrongRowSize,
 }
 
 // Whether the printer has the row that the packer may copy from. A new packer needs none, so it's
@@ -228,3 +228,16 @@ pub fn exchange(
 
 // What each end sent in one turn.
 pub data Turn { frame: List<u8>, answer: List<u8> = [], was_refused: Bool = false }
+
+// No till is left trying for ever on a clean line. Whatever either end has been through, a frame
+// that the printer doesn't refuse is never a miss.
+pub fn clean_turn(edit till: Sender, edit device: CheckedPrinter, edit paper: List<u8>)
+    fails NotConfirmed | Refused | WrongRowSize {
+  proved require device.is_idle()
+  claim never fails NotConfirmed(_)
+  claim if succeeds { not till.has_frame_out() }
+
+  sent = till.frame() else return
+  device.receive(sent)
+  till.hear(device.quiet(edit paper))
+}
