@@ -19,6 +19,7 @@
 13. Cancelling adds nothing to the line. A sender opens the line just once, and its numbers carry on.
 14. While each frame and answer arrives intact, lost, cut short or with one byte changed, and no answer is late, a sender whose row size isn't the printer's has no row printed or confirmed, whatever the printer did before.
 15. On such a line, however often the printer restarts, one sender's rows print in order, each once at most, and every confirmed row has printed.
+16. On such a line, with one sender and a printer that doesn't restart, the till is never told that it's out of step.
 
 ## Other rules
 - Nothing lies above a first row, so it never copies.
@@ -26,5 +27,6 @@
 - A packet that both runs past its row's end and is cut short is refused as `:past_row_end`.
 - Every byte of a refused stream counts toward the time on the line, including those after the bad packet.
 - A frame is out from when it's first asked for until it's confirmed, even after its eighth miss. Every answer in that time counts, whether or not the till has asked for the frame again.
+- An "out of step" answer fails the opening frame too, and a sender that's out of step still gives its frame and hears answers.
 - Cancelling doesn't change how many tries are left to the frame that's out.
 - A sound frame that has anything before or after it, with no quiet between, has the wrong size and is dropped.

@@ -49,13 +49,24 @@ fn main() {
     answer = printer.quiet(edit paper)
 
     sender.hear(answer) catch e {
-      // Nothing is lost. To go on, run this loop again with the same sender.
-      Log.line("check the printer's cable and its paper roll: {e}")
-      break
+      match e {
+        rowpack.NotConfirmed(_) => {
+          // Nothing is lost. To go on, run this loop again with the same sender.
+          Log.line("check the printer's cable and its paper roll: {e}")
+          break
+        }
+        rowpack.OutOfStep(_) => {
+          // This sender can't get through. The rows of its last frame may now print twice.
+          Log.line("starting again: {e}")
+          unconfirmed = dots.last_items(sender.unconfirmed_rows() * 4)
+          sender = rowpack.Sender.new(4)
+          sender.add(unconfirmed)
+        }
+      }
     }
   }
 
-  Console.print("{sender.confirmed_rows} rows in {printer.time_on_line()}")
+  Console.print("{paper.size / 4} rows in {printer.time_on_line()}")
 }
 ```
 
@@ -66,7 +77,7 @@ This prints `3 rows in 20.834ms`.
 | `Sender.new(row_size)`, `CheckedPrinter.new(row_size, baud)` | Make the two ends, for rows of 1 to 250 bytes. Any other size panics, so test one from outside with `CheckedRowSize.of`. |
 | `sender.add(dots)` | Takes more rows, at any time. It fails with `PartialRow` if bytes are left over, and then takes none. |
 | `sender.frame()` | Returns the bytes to send, or none once every row is confirmed. The first frame has no rows, and opens the line. Each later one is filled when it's first asked for, with as many rows as fit. |
-| `sender.hear(answer)` | Takes all that came back, which may be nothing. Anything but the confirming answer is a miss, and every eighth miss of one frame fails with `NotConfirmed`. |
+| `sender.hear(answer)` | Takes all that came back, which may be nothing. If a frame is out and the answer is exactly "out of step", it fails at once with `OutOfStep`, and changes nothing. Anything else but the confirming answer is a miss, and every eighth miss of one frame fails with `NotConfirmed`. Both failures have `confirmed_rows`. |
 | `sender.cancel()` | Takes back every unconfirmed row but those of a frame that's out, and returns how many, which may be 0. It never fails. |
 | `sender.confirmed_rows`, `sender.unconfirmed_rows()` | How many rows are known to have printed, and how many aren't yet. |
 | `printer.receive(piece)` | Takes bytes from the line, in pieces of any size. |
@@ -77,7 +88,7 @@ A frame is its payload's length (one byte), its number (one byte), up to 255 byt
 
 The frame that opens the line is empty, and has the sender's row size in place of a number. If that's the printer's size too, the printer forgets its row above and expects number 1, so a till that restarts only needs a new Sender. If it isn't, the till hears nothing, and gets `NotConfirmed` as for a pulled cable.
 
-A new printer expects no number until it has accepted an opening frame. It drops a frame of rows, and answers `3f 3f 3f`, which means "out of step".
+A new printer expects no number until it has accepted an opening frame. After that, it prints a frame of rows that has the expected number, and confirms one with the number before without printing it. It drops any other, and answers `3f 3f 3f`, which means "out of step".
 
 ### Cancelling a receipt
 A till may cancel at any time, and carry on with the same sender. Rows that are taken back count as never given, and nothing is added to the line.
@@ -119,8 +130,8 @@ A frame or an answer that's lost, cut short or changed in one byte does no harm.
 - **Deliberate changes,** since anyone can work out a CRC.
 
 ### Limits after a restart
-- **After a printer restarts, the till has to make a new Sender.** A sender never opens the line again by itself, so all its frames miss.
-- **A till that gives its unconfirmed rows to a new Sender may print one frame's rows twice.** The frame that was out may have printed, with only its answers lost. Unless the printer has restarted, going on with the same Sender is safe.
+- **After a printer restarts, the till has to make a new Sender.** A sender never opens the line again by itself. It fails with `OutOfStep` once a frame of rows and its answer get through.
+- **A till that gives its unconfirmed rows to a new Sender may print one frame's rows twice.** The frame that was out may have printed, with only its answers lost. So go on with the same Sender until it fails with `OutOfStep`.
 
 ## The demo
 It makes up a receipt with a logo, lettering and a bar code, and sends it to the printer. Then it sends it over a checked line, once clean and once with a fifth of the frames and answers damaged. Given a file's name, it saves the printed receipt there as a picture.
@@ -196,13 +207,15 @@ Then:
 - No row that `cancel` takes back has printed.
 - **A sender whose row size isn't the printer's has no row printed or confirmed.**
 - With the same row size and no restart, a turn with no damage always confirms its frame.
+- **The till is never told that it's out of step unless the printer has restarted.** If it has, since it accepted the opening frame, the next undamaged turn with a frame of rows says so.
 
 The rest hold whatever the line does:
 - Each payload is a shortest stream for its rows. The first frame is empty, and each later one is filled until the next waiting row wouldn't fit. A frame stays the same until it's confirmed.
 - `cancel` takes back every unconfirmed row but those of a frame that's out, and returns how many. It leaves alone the confirmed rows, whether the line is open, its numbers, and the frame that's out with its tries.
-- Only the exact answer confirms a frame. `hear` fails on every eighth miss of one frame and at no other time, and a miss changes nothing else. `add` fails exactly when the dots aren't whole rows, and then changes nothing.
+- Only the exact answer confirms a frame. `hear` fails with `NotConfirmed` on every eighth miss of one frame and at no other time, and a miss changes nothing else. It fails with `OutOfStep` exactly when a frame is out and it's handed that answer, and then changes nothing. `add` fails exactly when the dots aren't whole rows, and then changes nothing.
 - Whatever arrives, the checked printer keeps at most 259 bytes of it. It prints exactly the frames that have the right size and CRC, have the expected number and follow the packet format. A refusal has the payload's first fault, or both row sizes. A frame that's dropped or refused leaves the paper, the row above and the expected number alone.
-- Only a sound frame is answered. An answer names the number that's expected, or is "out of step" if none is, and the time is that of every byte received or answered.
+- Whatever either end has been through, an undamaged turn is never a miss unless the printer refuses the frame. The frame is confirmed, or the till is told that it's out of step.
+- Every sound frame that isn't refused is answered, and nothing else is. The answer confirms an opening frame, or one with the expected number or the one before, and is otherwise "out of step". The time is that of every byte received or answered.
 - `add`, `frame`, `hear`, `cancel`, `receive`, `quiet` and `time_on_line` always end. They never panic, unless memory runs out or a count of rows or bytes passes 2^56.
 
 ### Where the proofs stop

@@ -125,8 +125,10 @@ pub fn CheckedPrinter.quiet(edit self, edit paper: List<u8>) -> List<u8>
   claim if succeeds {
     if not is_sound(sent) {
       result.is_empty()
-    } else if @expected is some(number) {
-      names(result, number)
+    } else if is_opening {
+      names(result, 1)
+    } else if is_due or following(sent[1]) == old @expected {
+      names(result, following(sent[1]))
     } else {
       says_out_of_step(result)
     }
@@ -139,14 +141,13 @@ pub fn CheckedPrinter.quiet(edit self, edit paper: List<u8>) -> List<u8>
   @since_quiet = proof_only([])
   bytes = replace(edit @arrived, List<u8>()) else return []
   sound = frame.decode(bytes) else return []
-  @handle(sound, edit paper)
-
-  answer = if @expected is some(number) { frame.answer(number) } else { copy frame.out_of_step }
+  answer = @handle(sound, edit paper)
   @count_bytes(answer.size)
   answer
 }
 
-fn CheckedPrinter.handle(edit self, sound: Frame, edit paper: List<u8>)
+// Returns the answer.
+fn CheckedPrinter.handle(edit self, sound: Frame, edit paper: List<u8>) -> List<u8>
     fails Refused | WrongRowSize {
   proved require @is_idle() and @decoder.bytes_received + sound.payload.size <= @bytes_on_line
 
@@ -157,14 +158,22 @@ fn CheckedPrinter.handle(edit self, sound: Frame, edit paper: List<u8>)
 
     @decoder = Printer.new(@row_size)
     @expected = 1
-  } else if sound.number == @expected {
+    return frame.answer(1)
+  }
+
+  next = frame.number_after(sound.number)
+  if sound.number == @expected {
     // A Printer that refuses a row keeps the earlier ones and forgets its own, so a copy tries it.
     var trial = copy @decoder, dots = List<u8>()
     trial.print(sound.payload, edit dots)
     @decoder = trial
     paper.append(dots)
-    @expected = frame.number_after(sound.number)
+    @expected = next
   }
+
+  // The frame before the expected one is confirmed again, since its first answer may have been
+  // lost.
+  if next == @expected { frame.answer(next) } else { frame.out_of_step }
 }
 
 fn CheckedPrinter.count_bytes(edit self, bytes: Size) {

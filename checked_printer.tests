@@ -62,15 +62,30 @@ test "a frame with the wrong size or check is dropped, with no answer" {
   bench.expect_unchanged()
 }
 
-test "a frame with the wrong number is dropped, and answered" {
+test "the frame before the expected one is confirmed again, and any other is out of step" {
   var bench = after_one_row()
-  expect bench.send(frame.encode(each(1, 3), [0xc1, 9])) == [2, 0xfd]
+  expect bench.send(frame.encode(1, [0xc1, 9])) == [2, 0xfd]
+  for number in 3..=256 {
+    expect bench.send(frame.encode(u8(number % 256), [0xc1, 9])) == [0x3f, 0x3f, 0x3f]
+  }
+
   bench.expect_unchanged()
+}
+
+test "number 255 comes before 0, and 0 before 1" {
+  var bench = opened()
+  expect bench.send(frame.encode(0, [0xc1, 9])) == [1, 0xfe]
+  for number in 1..=255 { _ = bench.send(frame.encode(u8(number), [0xc1, 9])) }
+
+  expect bench.send(frame.encode(255, [0xc1, 9])) == [0, 0xff]
+  expect bench.send(frame.encode(254, [0xc1, 9])) == [0x3f, 0x3f, 0x3f]
+  expect bench.paper.size == 2 * 255
 }
 
 test "a bad payload with the wrong number is dropped, and not refused" {
   var bench = after_one_row()
-  expect bench.send(frame.encode(5, [0xc4, 0])) == [2, 0xfd]
+  expect bench.send(frame.encode(1, [0xc4, 0])) == [2, 0xfd]
+  expect bench.send(frame.encode(5, [0xc4, 0])) == [0x3f, 0x3f, 0x3f]
   bench.expect_unchanged()
 }
 

@@ -5,8 +5,8 @@ import ./line_meaning { following, may_arrive_as, names }
 import ./proofs/damage { damage_shows }
 import ./proofs/joining { all_or_nothing, joined_prints }
 import ./rowpack {
-  Baud, CheckedPrinter, CheckedRowSize, NotConfirmed, pack, Packer, PartialRow, Printer, Refused,
-  RowSize, Sender, unpack, WrongRowSize,
+  Baud, CheckedPrinter, CheckedRowSize, NotConfirmed, OutOfStep, pack, Packer, PartialRow, Printer,
+  Refused, RowSize, Sender, unpack, WrongRowSize,
 }
 
 // Whether the printer has the row that the packer may copy from. A new packer needs none, so it's
@@ -187,6 +187,7 @@ pub fn exchange(
     are_linked(till, device, paper, earlier)
       and has_forgotten(device, till) == has_forgotten(old device, old till)
       and (till.width() != device.width() or not turn.was_refused)
+      and (has_forgotten(old device, old till) or not turn.was_out_of_step)
   }
 
   // With the same row size and no restart, a turn with no damage always confirms its frame.
@@ -198,6 +199,14 @@ pub fn exchange(
     till.has_opened()
       and not till.has_frame_out()
       and (not (old till).has_opened() or till.confirmed_rows > old till.confirmed_rows)
+  }
+
+  // After a restart, such a turn always tells the till that it's out of step.
+  claim if result is some(turn)
+      and has_forgotten(old device, old till)
+      and arrived == turn.frame
+      and heard == turn.answer {
+    turn.was_out_of_step
   }
 
   var turn = Turn { frame: try till.frame() }
@@ -222,17 +231,22 @@ pub fn exchange(
     device.expected_number() == following(till.frame_number())
   }
 
-  till.hear(heard) catch NotConfirmed(_) {}
+  till.hear(heard) catch e { turn.was_out_of_step = e is OutOfStep(_) }
   turn
 }
 
-// What each end sent in one turn.
-pub data Turn { frame: List<u8>, answer: List<u8> = [], was_refused: Bool = false }
+// What each end sent in one turn, and how each failed.
+pub data Turn {
+  frame: List<u8>,
+  answer: List<u8> = [],
+  was_refused: Bool = false,
+  was_out_of_step: Bool = false,
+}
 
 // No till is left trying for ever on a clean line. Whatever either end has been through, a frame
-// that the printer doesn't refuse is never a miss.
+// that the printer doesn't refuse is confirmed, or else the till is told to make a new sender.
 pub fn clean_turn(edit till: Sender, edit device: CheckedPrinter, edit paper: List<u8>)
-    fails NotConfirmed | Refused | WrongRowSize {
+    fails NotConfirmed | OutOfStep | Refused | WrongRowSize {
   proved require device.is_idle()
   claim never fails NotConfirmed(_)
   claim if succeeds { not till.has_frame_out() }

@@ -25,6 +25,7 @@ pub type Baud = printer.Baud
 pub type CheckedRowSize = frame.CheckedRowSize
 pub type Sender = sender.Sender
 pub type NotConfirmed = sender.NotConfirmed
+pub type OutOfStep = sender.OutOfStep
 pub type CheckedPrinter = checked_printer.CheckedPrinter
 pub type WrongRowSize = checked_printer.WrongRowSize
 

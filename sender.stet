@@ -6,7 +6,7 @@ must only panic explicitly
 part proofs/sender
 
 import ./frame { CheckedRowSize }
-import ./line_meaning { following, is_sound, names, payload_of }
+import ./line_meaning { following, is_sound, names, payload_of, says_out_of_step }
 import ./meaning { sends_best }
 import ./packer { Packer, PartialRow }
 import ./proofs/fewest { no_header_beats, Pattern, pattern_of }
@@ -21,6 +21,17 @@ pub data NotConfirmed { confirmed_rows: Size }
 pub NotConfirmed is Shown {
   fn text(self) -> Text {
     "a frame missed {max_misses} times, with {@confirmed_rows.with_noun("row", "rows")} confirmed"
+  }
+}
+
+// The printer has restarted, or expects another number, so this Sender can't get through. The rows
+// of the frame that's out may have printed or not.
+pub data OutOfStep { confirmed_rows: Size }
+
+pub OutOfStep is Shown {
+  fn text(self) -> Text {
+    rows = @confirmed_rows.with_noun("row", "rows")
+    "the printer is out of step, with {rows} confirmed, so a new sender is needed"
   }
 }
 
@@ -210,12 +221,15 @@ pub fn Sender.frame(edit self) -> List<u8>? {
 }
 
 // Takes all that came back after a frame was sent, which may be nothing. It fails on a frame's
-// eighth miss, and the till may then go on, with eight more tries.
-pub fn Sender.hear(edit self, answer: [u8]) fails NotConfirmed {
+// eighth miss, and the till may then go on, with eight more tries. It also fails if the printer is
+// out of step, and the till then needs a new Sender.
+pub fn Sender.hear(edit self, answer: [u8]) fails NotConfirmed | OutOfStep {
   claim terminates
   claim never panics
   claim @given == old @given and @row_size == old @row_size
   claim if fails NotConfirmed { confirmed_rows } { confirmed_rows == @confirmed_rows }
+  claim if fails OutOfStep { confirmed_rows } { confirmed_rows == @confirmed_rows }
+  claim (fails OutOfStep(_)) == (old @out is not none and says_out_of_step(answer))
   claim if old @out is some(sent) {
     if names(answer, following(old @number)) {
       succeeds
@@ -223,6 +237,8 @@ pub fn Sender.hear(edit self, answer: [u8]) fails NotConfirmed {
         and @out is none
         and @number == following(old @number)
         and @confirmed_rows == old @confirmed_rows + sent.rows
+    } else if says_out_of_step(answer) {
+      identical(self, old self)
     } else {
       fails == (sent.misses == 7) and identical(self, Sender {
         ..old self,
@@ -240,6 +256,8 @@ pub fn Sender.hear(edit self, answer: [u8]) fails NotConfirmed {
     @number = next
     @is_open = true
     @out = none
+  } else if answer == frame.out_of_step {
+    fail OutOfStep { confirmed_rows: @confirmed_rows }
   } else if out.misses + 1 < max_misses {
     out.misses += 1
   } else {

@@ -69,6 +69,16 @@ test "the opening frame can run out of tries too" {
   expect till.frame() == frame.encode(1, [])
 }
 
+test "the opening frame can be out of step too" {
+  var till = Sender(1)
+  _ = till.frame()
+  expect till.hear([0x3f, 0x3f, 0x3f]) fails OutOfStep { confirmed_rows: 0 }
+  expect till.frame() == frame.encode(1, [])
+}
+
+expect "{OutOfStep { confirmed_rows: 254 }}"
+  == "the printer is out of step, with 254 rows confirmed, so a new sender is needed"
+
 test "a frame is full once the next row doesn't fit, even if a later one would" {
   var till = opened(100)
   (rising, falling) = (List.filled_by(100, at => u8(at)), List.filled_by(100, at => u8(200 - at)))

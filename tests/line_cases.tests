@@ -2,7 +2,8 @@
 
 import codec
 import rowpack {
-  CheckedPrinter, CheckedRowSize, NotConfirmed, PartialRow, Refused, Sender, WrongRowSize,
+  CheckedPrinter, CheckedRowSize, NotConfirmed, OutOfStep, PartialRow, Refused, Sender,
+  WrongRowSize,
 }
 
 fn hex(text: Str) -> List<u8> { codec.from_hex(text.replace(" ", "")) else panic("not hex") }
@@ -12,6 +13,7 @@ const b = hex("80 18 18 01")
 const c = hex("55 55 55 55")
 const open = hex("00 04 5d 8b")
 const abb = hex("08 01 c3 ff 83 80 18 18 01 03 69 e0")
+const out_of_step = hex("3f 3f 3f")
 
 type Line { till: Sender, device: CheckedPrinter, paper: List<u8> = [] }
 
@@ -310,10 +312,35 @@ test "a restart at frame 255" {
 
   line.device = CheckedPrinter(4)
   line.paper.clear()
-  line.till.hear(line.deliver(last)) catch _ {}
+  expect line.deliver(last) == out_of_step
+  expect line.till.hear(out_of_step) fails OutOfStep { confirmed_rows: 254 }
   expect line.paper == []
   expect line.till.confirmed_rows == 254 and line.till.unconfirmed_rows() == 1
   expect line.till.frame() == last
+
+  line.till = Sender(4)
+  line.till.add(b)
+  for frame in [open, hex("05 01 83 80 18 18 01 ac ca")] {
+    expect line.till.frame() == frame
+    _ = line.turn()
+  }
+
+  expect line.paper == b
+  expect line.device.bytes_on_line == 29 and line.device.time_on_line() == 30_209us
+}
+
+test "other numbers" {
+  var line = Line()
+  stray = hex("02 00 c3 ff 34 5f")
+  expect line.deliver(stray) == out_of_step
+  expect line.paper == []
+
+  expect line.deliver(open) == hex("01 fe")
+  for _ in 0..2 { expect line.deliver(abb) == hex("02 fd") }
+  expect line.deliver(stray) == out_of_step
+  expect line.paper == a + b + b
+  expect line.deliver(hex("01 02 03 ad ad")) == hex("03 fc")
+  expect line.paper == a + b + b + b
 }
 
 test "a sender that's ahead of the printer" {
@@ -324,7 +351,41 @@ test "a sender that's ahead of the printer" {
 
   line.till.add(c)
   expect line.till.frame() == hex("02 02 c3 55 4e 9f")
-  expect line.deliver(hex("02 02 c3 55 4e 9f")) == hex("3f 3f 3f")
+  expect line.deliver(hex("02 02 c3 55 4e 9f")) == out_of_step
   expect line.paper == []
-  expect line.till.hear(hex("3f 3f 3f")) fails _
+  expect line.till.hear(out_of_step) fails OutOfStep { confirmed_rows: 1 }
+}
+
+test "only that exact answer" {
+  var line = opened(a + b + b)
+  line.till.hear(out_of_step)
+  expect line.till.frame() == abb
+  for answer in ["3f", "3f 3f", "3f 3f 3e", "3f 3f 3f 3f", "", "", ""] {
+    line.till.hear(hex(answer))
+  }
+
+  expect line.till.hear(out_of_step) fails OutOfStep { confirmed_rows: 0 }
+  expect line.till.hear([]) fails NotConfirmed { confirmed_rows: 0 }
+  line.till.hear(hex("02 fd"))
+  expect line.till.confirmed_rows == 3
+}
+
+// This is README.md's sending loop.
+test "a till that makes a new sender whenever it's out of step prints the whole receipt" {
+  dots = List.filled_by(6 * 250, at => u8.wrap(at / 250 + at % 250))
+  var line = Line(250), turns = 0, senders = 1
+  line.till.add(dots)
+  while line.till.frame() is some(frame) {
+    turns += 1
+    if turns % 4 == 0 { line.device = CheckedPrinter(250) }
+    answer = line.deliver(frame)
+    line.till.hear(answer) catch OutOfStep(_) {
+      unconfirmed = dots.last_items(line.till.unconfirmed_rows() * 250)
+      line.till = Sender(250)
+      line.till.add(unconfirmed)
+      senders += 1
+    }
+  }
+
+  expect line.paper == dots and senders == 3
 }

@@ -2,7 +2,9 @@
 
 import crc
 import random
-import rowpack { CheckedPrinter, CheckedRowSize, NotConfirmed, Refused, Sender, WrongRowSize }
+import rowpack {
+  CheckedPrinter, CheckedRowSize, NotConfirmed, OutOfStep, Refused, Sender, WrongRowSize,
+}
 import ../demo/noise
 import ./drawn { row_under }
 import ./plain
@@ -22,7 +24,7 @@ fn cancel(edit till: Sender, edit given: List<u8>, row_size: CheckedRowSize) {
 
 // Sends rows that come a few at a time, over a line that damages half of what it carries. The
 // printer may have been used before. The till may cancel before each sending, and before each
-// answer.
+// answer. It's never told that it's out of step, which would fail the test.
 fn check_noisy_line(
   row_size: CheckedRowSize,
   cancel_chance: F64,
@@ -54,7 +56,7 @@ fn check_noisy_line(
 
     answer = device.quiet(edit paper)
     if rng.chance(cancel_chance) { cancel(edit till, edit given, row_size) }
-    till.hear(noise.carry(answer, 0.5, edit rng)) catch e {
+    till.hear(noise.carry(answer, 0.5, edit rng)) catch NotConfirmed(e) {
       expect e.confirmed_rows == till.confirmed_rows
     }
 
@@ -112,7 +114,10 @@ test "the paper is right at every step, however often the printer restarts" (see
     answer = device.quiet(edit paper)
     if rng.chance(chance / 2.0) { device = CheckedPrinter(row_size) }
     till.hear(noise.carry(answer, chance, edit rng)) catch e {
-      expect e.confirmed_rows == till.confirmed_rows
+      match e {
+        NotConfirmed(missed) => expect missed.confirmed_rows == till.confirmed_rows
+        OutOfStep(stuck) => expect stuck.confirmed_rows == till.confirmed_rows
+      }
     }
 
     expect given.starts_with(paper) and paper.size % row_size == 0
@@ -176,7 +181,8 @@ test "the checked printer does what a plain one does, whatever arrives" (seed: u
     likely: [u8] = [0x00, 0xc0, u8(row_size - 1), u8(0xbf + row_size), u8(0xbf + row_size), 0x81]
     payload = List.filled_by(rng.below(6), _ => likely[rng.below(likely.size)])
     right_number = if payload.is_empty() { some(row_size) } else { expected }
-    number = if rng.chance(0.8) { right_number else rng.below(2) } else { rng.below(256) }
+    off_by = if rng.chance(0.7) { 0 } else { [255, rng.below(256)][rng.below(2)] }
+    number = ((right_number else rng.below(2)) + off_by) % 256
     sent = plain_frame(number, payload)
     arrived = noise.carry(sent, 0.2, edit rng) + rng.bytes(if rng.chance(0.05) { 300 } else { 0 })
 
@@ -210,7 +216,7 @@ test "the checked printer does what a plain one does, whatever arrives" (seed: u
     expect answer
       == if not is_answered {
         []
-      } else if expected is some(next) {
+      } else if expected is some(next) and (payload.is_empty() or (number + 1) % 256 == next) {
         [u8(next), u8(255 - next)]
       } else {
         [0x3f, 0x3f, 0x3f]
