@@ -129,6 +129,9 @@ A frame or an answer that's lost, cut short or changed in one byte does no harm.
 - **An answer that's both cut short and changed,** or noise where there was no answer, can look like the confirming one. That confirms a frame that never printed, so its rows are missing.
 - **Deliberate changes,** since anyone can work out a CRC.
 
+### One sender at a time
+**Once a new Sender has sent anything, no earlier one may use that printer again.** The bytes can't say who sent them, so the printer takes the earlier one's frames for the new one's. Even on a clean line, it can then print wrong dots and lose rows, and confirm them all. If two senders take turns to send the rows A, B, A and C, the paper is A, B, B, and neither till sees a failure.
+
 ### Limits after a restart
 - **After a printer restarts, the till has to make a new Sender.** A sender never opens the line again by itself. It fails with `OutOfStep` once a frame of rows and its answer get through.
 - **A till that gives its unconfirmed rows to a new Sender may print one frame's rows twice.** The frame that was out may have printed, with only its answers lost. So go on with the same Sender until it fails with `OutOfStep`.
@@ -200,7 +203,7 @@ These hold for every input and every width of row, in the vector code as well as
 The rules about the paper are proved for a sending loop like the one above (proved.stet). They assume that:
 - Each frame and answer arrives intact, is lost, loses its end, or has one byte changed.
 - Each sending is followed by one quiet, and the sender hears that quiet's answer before it sends again. Late answers aren't covered.
-- The printer may have served another till before, if the line has gone quiet since.
+- No other sender uses the printer once this one has begun. It may have served others before, if the line has gone quiet since.
 
 Then:
 - **After every turn, the paper has gained exactly the first rows given to the sender, including every confirmed one.** When there's no frame left, it has them all. The printer may restart, and the till may add or cancel rows, at any time. Rows that were taken back count as never given.

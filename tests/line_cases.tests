@@ -389,3 +389,17 @@ test "a till that makes a new sender whenever it's out of step prints the whole 
 
   expect line.paper == dots and senders == 3
 }
+
+// README.md gives this as a limit.
+test "two senders that take turns print wrong dots and lose rows, and confirm them" {
+  var line = Line(), other_till = Sender(4)
+  for row in [a, b, a, c] {
+    line.till.add(row)
+    while line.till.unconfirmed_rows() > 0 { _ = line.turn() }
+
+    swap(edit line.till, edit other_till)
+  }
+
+  expect line.paper == a + b + b
+  expect line.till.confirmed_rows == 2 and other_till.confirmed_rows == 2
+}
