@@ -10,7 +10,7 @@
 4. No bytes on the line can crash either printer or the sender, and the plain printer accepts every stream that follows the format.
 5. The time that a printer reports is what the line takes to carry every byte that it received, and every byte of its answers.
 6. A hundred thousand rows, each a few hundred dots wide, pack in seconds. They cross a checked line, or are given and cancelled, in seconds too, whether they're given at once or singly.
-7. While each frame and answer arrives intact, lost, cut short or with one byte changed, and no other sender uses the printer, the paper holds exactly the first rows given to the sender, in order, each once, including every confirmed row.
+7. While each frame and answer arrives intact, lost, cut short or with one byte changed, no answer is late, and no other sender uses the printer, the paper holds exactly the first rows given to the sender, in order, each once, including every confirmed row.
 8. A sender's payloads, each taken once, are together exactly the bytes that `pack` gives for the same rows.
 9. However much arrives, a checked printer holds only one frame's worth, besides its previous row.
 10. A frame that's dropped or refused prints nothing, and leaves the row above and the expected number alone.

@@ -44,7 +44,8 @@ fn main() {
 
   sender.add(dots)
   while sender.frame() is some(frame) {
-    // A real till writes the frame to its port, and reads whatever comes back before a timeout.
+    // A real till first throws away any unread bytes, since an old answer could confirm this frame.
+    // Then it writes the frame to its port, and reads whatever comes back before a timeout.
     printer.receive(frame)
     answer = printer.quiet(edit paper)
 
@@ -86,7 +87,7 @@ This prints `3 rows in 20.834ms`.
 
 A frame is its payload's length (one byte), its number (one byte), up to 255 bytes of whole packed rows, and the CRC-16/CCITT-FALSE of all those (two bytes, high first). Frames of rows count from 1, and 0 follows 255. An answer is the number that the printer now expects, and 255 minus that.
 
-The frame that opens the line is empty, and has the sender's row size in place of a number. If that's the printer's size too, the printer forgets its row above and expects number 1, so a till that restarts only needs a new Sender. If it isn't, the till hears nothing, and gets `NotConfirmed` as for a pulled cable.
+The frame that opens the line is empty, and has the sender's row size in place of a number. If that's the printer's size too, the printer forgets its row above and expects number 1. If it isn't, the till hears nothing, and gets `NotConfirmed` as for a pulled cable.
 
 A new printer expects no number until it has accepted an opening frame. After that, it prints a frame of rows that has the expected number, and confirms one with the number before without printing it. It drops any other, and answers `3f 3f 3f`, which means "out of step".
 
@@ -125,14 +126,23 @@ This prints `346 rows taken back, 255 printed`.
 
 ### What the check can miss
 A frame or an answer that's lost, cut short or changed in one byte does no harm. Worse damage can get through:
-- **A frame with two or more changed bytes** passes about once in 65,536 times, if the damage is random. It can then print wrong dots, which later rows may copy, and still be confirmed. Four flipped bits can be enough. The same goes for babble of just the right size, and for a frame that's cut short and also has its length changed to match.
+- **A frame with two or more changed bytes** passes about once in 65,536 times, if the damage is random. It can then print wrong dots, which later rows may copy, and still be confirmed. Four flipped bits can be enough. The same goes for babble of just the right size, for a frame that's cut short and also has its length changed to match, and for the end of a frame whose start was lost, as when a printer restarts partway through one.
 - **An answer that's both cut short and changed,** or noise where there was no answer, can look like the confirming one. That confirms a frame that never printed, so its rows are missing.
 - **Deliberate changes,** since anyone can work out a CRC.
+
+### Old answers
+**Throw away any unread bytes before each sending,** including a new Sender's first. An answer doesn't say which sending it's for, so a sender takes an old one for its own.
+
+An answer that's so late that it arrives after that is still a limit, so wait long enough for each one:
+- It can confirm a frame that never printed, whose rows are then missing. The next frame normally fails with `OutOfStep`, but those rows still count as confirmed.
+- It can confirm an opening frame that the printer refused, so that rows of the wrong size may print and be confirmed.
+- An old "out of step" fails a sender that could have got through.
 
 ### One sender at a time
 **Once a new Sender has sent anything, no earlier one may use that printer again.** The bytes can't say who sent them, so the printer takes the earlier one's frames for the new one's. Even on a clean line, it can then print wrong dots and lose rows, and confirm them all. If two senders take turns to send the rows A, B, A and C, the paper is A, B, B, and neither till sees a failure.
 
 ### Limits after a restart
+- **After a till restarts,** it has to make a new Sender, and throw away the answers that it hadn't read.
 - **After a printer restarts, the till has to make a new Sender.** A sender never opens the line again by itself. It fails with `OutOfStep` once a frame of rows and its answer get through.
 - **A till that gives its unconfirmed rows to a new Sender may print one frame's rows twice.** The frame that was out may have printed, with only its answers lost. So go on with the same Sender until it fails with `OutOfStep`.
 
