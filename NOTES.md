@@ -1,7 +1,7 @@
 # Notes
 
 ## Open questions
-- Is it acceptable that one frame of a cancelled receipt still prints? The ticket says that cancelling takes back the unconfirmed rows, but for those of a frame that's out, that would break rules 7 and 8. The frame may have printed, with only its answer lost. The paper would then hold rows that count as never given, and the printer would take the next receipt's first frame for a repeat, and confirm it without printing it. So that frame stays (rule 11), which is at most 255 rows, and 0.27 s for each sending at 9600 baud. Dropping it where it hasn't printed would take asking the printer, and cancelling may add nothing to the line.
+None.
 
 ## Rules that must always hold
 1. The printer ends up with exactly the dots that the till gave the packer.
