@@ -210,7 +210,7 @@ These hold for every input and every width of row, in the vector code as well as
 
 **The checked line,** for rows of 1 to 250 bytes
 
-The rules about the paper are proved for a sending loop like the one above (proved.stet). They assume that:
+The rules about the paper are proved for one sender's turns, in a loop like the one above (proved.stet). They start afresh with each new sender, so they don't cover rows that are given again to one. They assume that:
 - Each frame and answer arrives intact, is lost, loses its end, or has one byte changed.
 - Each sending is followed by one quiet, and the sender hears that quiet's answer before it sends again. Late answers aren't covered.
 - No other sender uses the printer once this one has begun. It may have served others before, if the line has gone quiet since.
@@ -220,7 +220,7 @@ Then:
 - No row that `cancel` takes back has printed.
 - **A sender whose row size isn't the printer's has no row printed or confirmed.**
 - With the same row size and no restart, a turn with no damage always confirms its frame.
-- **The till is never told that it's out of step unless the printer has restarted.** If it has, since it accepted the opening frame, the next undamaged turn with a frame of rows says so.
+- **The till is never told that it's out of step unless the printer has restarted.** If it restarts once the opening frame is confirmed, every undamaged turn after that says so.
 
 The rest hold whatever the line does:
 - Each payload is a shortest stream for its rows. The first frame is empty, and each later one is filled until the next waiting row wouldn't fit. A frame stays the same until it's confirmed.

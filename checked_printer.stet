@@ -171,8 +171,7 @@ fn CheckedPrinter.handle(edit self, sound: Frame, edit paper: List<u8>) -> List<
     @expected = next
   }
 
-  // The frame before the expected one is confirmed again, since its first answer may have been
-  // lost.
+  // The frame before the expected one is confirmed again, since its answer may have been lost.
   if next == @expected { frame.answer(next) } else { frame.out_of_step }
 }
 

@@ -66,7 +66,7 @@ pub proof fn damage_is_caught(number: u8, payload: [u8], arrived: [u8]) {
   damage_shows(frame.encode(number, payload), arrived)
 }
 
-// Whether the printer has restarted since it accepted this sender's opening frame.
+// Whether the printer has restarted since it last accepted this sender's opening frame.
 pub spec fn has_forgotten(device: CheckedPrinter, till: Sender) -> Bool {
   till.has_opened() and device.expected_number() is none
 }
@@ -243,8 +243,8 @@ pub data Turn {
   was_out_of_step: Bool = false,
 }
 
-// No till is left trying for ever on a clean line. Whatever either end has been through, a frame
-// that the printer doesn't refuse is confirmed, or else the till is told to make a new sender.
+// On a clean line, whatever either end has been through, a frame that the printer doesn't refuse is
+// confirmed, or else the till is told to make a new sender.
 pub fn clean_turn(edit till: Sender, edit device: CheckedPrinter, edit paper: List<u8>)
     fails NotConfirmed | OutOfStep | Refused | WrongRowSize {
   proved require device.is_idle()
