@@ -32,6 +32,11 @@ test "a packet that runs past the row's end is refused" {
   expect printed(2, [0xc1, 5, 0x03]) fails Refused { reason: :past_row_end, offset: 2 }
 }
 
+test "a packet that runs past the row's end is refused for that, whatever else is wrong" {
+  expect printed(2, [0x82, 1]) fails Refused { reason: :past_row_end, offset: 0 }
+  expect printed(2, [0x02]) fails Refused { reason: :past_row_end, offset: 0 }
+}
+
 test "a stream that ends between two packets of a row is refused" {
   expect printed(4, [0xc2, 7]) fails Refused { reason: :row_unfinished, offset: 2 }
 }

@@ -38,6 +38,7 @@ fn Line.new(row_size: CheckedRowSize = 4) -> Line {
 table opening_frame(row_size: CheckedRowSize) -> List<u8> {
   4    => open
   48   => hex("00 30 2b 5c")
+  200  => hex("00 c8 45 4b")
   250  => hex("00 fa 53 5a")
   else => panic("no case has that row size")
 }
@@ -402,4 +403,71 @@ test "two senders that take turns print wrong dots and lose rows, and confirm th
 
   expect line.paper == a + b + b
   expect line.till.confirmed_rows == 2 and other_till.confirmed_rows == 2
+}
+
+test "a restart can have a new sender print one frame's rows twice" {
+  var line = opened(a + b + b)
+  expect line.till.frame() == abb
+  expect line.deliver(abb) == hex("02 fd")
+  line.till.hear([])
+  line.till.add(c)
+
+  line.device = CheckedPrinter(4)
+  expect line.till.frame() == abb
+  expect line.deliver(abb) == out_of_step
+  expect line.till.hear(out_of_step) fails OutOfStep { confirmed_rows: 0 }
+  expect line.till.unconfirmed_rows() == 4
+  expect line.till.cancel() == 1
+  expect line.till.frame() == abb
+  expect line.till.hear(out_of_step) fails OutOfStep { confirmed_rows: 0 }
+
+  line.till = Sender(4)
+  line.till.add(a + b + b)
+  expect line.turn() == hex("01 fe")
+  expect line.turn() == hex("02 fd")
+  expect line.till.confirmed_rows == 3 and line.paper == a + b + b + a + b + b
+  expect line.device.bytes_on_line == 35 and line.device.time_on_line() == 36_459us
+}
+
+test "a restart with another roll" {
+  var line = opened(a + b + b)
+  line.device = CheckedPrinter(8)
+  expect line.till.frame() == abb
+  expect line.deliver(abb) == out_of_step
+  expect line.till.hear(out_of_step) fails OutOfStep { confirmed_rows: 0 }
+
+  line.till = Sender(4)
+  expect line.till.frame() == open
+  expect line.deliver(open) fails WrongRowSize { sender_size: 4, printer_size: 8 }
+  expect line.paper == [] and line.device.bytes_on_line == 19
+}
+
+test "a late answer can confirm the wrong roll's opening frame, and its rows then print" {
+  var line = Line { till: Sender(4), device: CheckedPrinter(8) }
+  late = line.deliver(hex("00 08 9c 07"))
+  expect late == hex("01 fe")
+
+  line.till.add(a + c)
+  expect line.till.frame() == open
+  expect line.deliver(open) fails WrongRowSize { sender_size: 4, printer_size: 8 }
+  line.till.hear(late)
+
+  expect line.till.frame() == hex("04 01 c3 ff c3 55 0c ac")
+  expect line.turn() == hex("02 fd")
+  expect line.paper == hex("ff ff ff ff 55 55 55 55") and line.till.confirmed_rows == 2
+}
+
+test "cancelling a wide row" {
+  blank = List.filled(200, u8(0))
+  var line = opened(blank, 200)
+  expect line.till.frame() == hex("08 01 ff 00 ff 00 ff 00 c7 00 44 c1")
+  expect line.turn() == hex("02 fd")
+  line.till.add(List.filled(200, u8(0xff)))
+  expect line.till.cancel() == 1
+
+  line.till.add(blank)
+  expect line.till.frame() == hex("02 02 7f 47 27 8c")
+  expect line.turn() == hex("03 fc")
+  expect line.paper == blank + blank
+  expect line.device.bytes_on_line == 28 and line.device.time_on_line() == 29_167us
 }
