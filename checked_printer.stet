@@ -3,7 +3,7 @@
 // The bytes come from outside, so every index and sum here has to be proved safe.
 must only panic explicitly
 
-import ./frame { CheckedRowSize, Frame }
+import ./frame { CheckedRowSize }
 import ./line_meaning { following, is_sound, names, payload_of, says_out_of_step }
 import ./meaning { all_dots, first_fault, is_fault, is_line_time, is_valid }
 import ./printer { Baud, Printer, Refused }
@@ -141,31 +141,34 @@ pub fn CheckedPrinter.quiet(edit self, edit paper: List<u8>) -> List<u8>
   @since_quiet = proof_only([])
   bytes = replace(edit @arrived, List<u8>()) else return []
   sound = frame.decode(bytes) else return []
-  answer = @handle(sound, edit paper)
+  answer = match sound {
+    :opening(row_size) => @open(row_size)
+    :rows(number, payload) => @print(number, payload, edit paper)
+  }
+
   @count_bytes(answer.size)
   answer
 }
 
-// Returns the answer.
-fn CheckedPrinter.handle(edit self, sound: Frame, edit paper: List<u8>) -> List<u8>
-    fails Refused | WrongRowSize {
-  proved require @is_idle() and @decoder.bytes_received + sound.payload.size <= @bytes_on_line
+// Starts the line afresh for a new sender, and returns the answer.
+fn CheckedPrinter.open(edit self, sender_size: u8) -> List<u8> fails WrongRowSize {
+  if sender_size != @row_size { fail WrongRowSize { sender_size, printer_size: @row_size } }
 
-  if sound.payload.is_empty() {
-    if sound.number != @row_size {
-      fail WrongRowSize { sender_size: sound.number, printer_size: @row_size }
-    }
+  @decoder = Printer.new(@row_size)
+  @expected = frame.first_number
+  frame.answer(frame.first_number)
+}
 
-    @decoder = Printer.new(@row_size)
-    @expected = 1
-    return frame.answer(1)
-  }
+// Prints a frame of rows if it has the expected number, and returns the answer.
+fn CheckedPrinter.print(edit self, number: u8, payload: [u8], edit paper: List<u8>) -> List<u8>
+    fails Refused {
+  proved require @is_idle() and @decoder.bytes_received + payload.size <= @bytes_on_line
 
-  next = frame.number_after(sound.number)
-  if sound.number == @expected {
+  next = frame.number_after(number)
+  if number == @expected {
     // A Printer that refuses a row keeps the earlier ones and forgets its own, so a copy tries it.
     var trial = copy @decoder, dots = List<u8>()
-    trial.print(sound.payload, edit dots)
+    trial.print(payload, edit dots)
     @decoder = trial
     paper.append(dots)
     @expected = next

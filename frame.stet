@@ -1,17 +1,16 @@
 // The checked line's frames and answers, which the sender and the checked printer share.
 //
-//   a frame     the payload's length, the frame's number, the payload, and two bytes of check
-//   an answer   the number that the printer now expects, and 255 minus that
-//   or else     `3f 3f 3f`, which means "out of step"
-//
-// The frame that opens the line has no payload, and has the sender's row size in place of a number.
+//   an opening frame   0, the sender's row size, and two bytes of check
+//   a frame of rows    the payload's length, the frame's number, the payload, and two bytes of check
+//   an answer          the number that the printer now expects, and 255 minus that
+//   or else            `3f 3f 3f`, which means "out of step"
 
-import ./line_meaning { crc, crc_step, is_sound, payload_of }
+import ./line_meaning { carries_rows, crc, crc_step, is_sound, opens_line, payload_of }
 import ./packet { RowSize }
 
 pub const max_payload = 255
 
-// The length, the number and the check.
+// The two bytes before the payload, and the two after it.
 const overhead = 4
 
 pub const max_size = max_payload + overhead
@@ -19,12 +18,23 @@ pub const max_size = max_payload + overhead
 // A row that's this narrow fits in one frame, even if it doesn't shrink.
 pub type CheckedRowSize = RowSize where it <= 250
 
-pub data Frame { number: u8, payload: [u8] }
+// The number of the frame of rows that follows an opening frame.
+pub const first_number: u8 = 1
 
-pub fn encode(number: u8, payload: [u8]) -> List<u8> {
-  require payload.size <= max_payload
+pub type Frame = opening(row_size: u8) | rows(number: u8, payload: [u8])
 
-  claim is_sound(result) and result[1] == number and payload_of(result) == payload
+pub fn encode_opening(row_size: u8) -> List<u8> {
+  claim opens_line(result, row_size)
+
+  var bytes: List<u8> = [0, row_size]
+  bytes.put_be16(check_of(bytes))
+  bytes
+}
+
+pub fn encode_rows(number: u8, payload: [u8]) -> List<u8> {
+  require 1 <= payload.size <= max_payload
+
+  claim carries_rows(result, number) and payload_of(result) == payload
 
   var bytes: List<u8> = [u8(payload.size), number]
   bytes.extend(payload)
@@ -35,8 +45,9 @@ pub fn encode(number: u8, payload: [u8]) -> List<u8> {
 // Returns none if the size or the check is wrong.
 pub fn decode(bytes: [u8]) -> Frame? {
   claim (result is not none) == is_sound(bytes)
-  claim if result is some(found) {
-    found.number == bytes[1] and found.payload == payload_of(bytes)
+  claim if result is some(:opening(row_size)) { opens_line(bytes, row_size) }
+  claim if result is some(:rows(number, payload)) {
+    carries_rows(bytes, number) and payload == payload_of(bytes)
   }
 
   length = try bytes.first()
@@ -44,7 +55,7 @@ pub fn decode(bytes: [u8]) -> Frame? {
 
   end = bytes.size - 2
   if bytes.be16(end) != check_of(bytes[..end]) { return none }
-  Frame { number: bytes[1], payload: bytes[2..end] }
+  if length == 0 { :opening(bytes[1]) } else { :rows(bytes[1], bytes[2..end]) }
 }
 
 pub fn number_after(number: u8) -> u8 { number +% 1 }

@@ -9,20 +9,31 @@ test "the check is the one that std works out" (bytes: List<u8>) {
 }
 
 test "frames and answers, worked by hand" {
-  expect encode(0, []) == [0x00, 0x00, 0x1d, 0x0f]
-  expect encode(1, [0xc3, 0xff]) == [0x02, 0x01, 0xc3, 0xff, 0x03, 0x6f]
+  expect encode_opening(4) == [0x00, 0x04, 0x5d, 0x8b]
+  expect encode_opening(48) == [0x00, 0x30, 0x2b, 0x5c]
+  expect encode_rows(1, [0xc3, 0xff]) == [0x02, 0x01, 0xc3, 0xff, 0x03, 0x6f]
+  expect answer(first_number) == [0x01, 0xfe]
   expect answer(number_after(1)) == [0x02, 0xfd]
   expect answer(number_after(255)) == [0x00, 0xff]
 }
 
-test "a frame of any size reads back" (number: u8, size: u8) {
+test "an opening frame for any row size reads back" (row_size: u8) {
+  bytes = encode_opening(row_size)
+  expect decode(bytes) is some(:opening(found)) and found == row_size
+}
+
+type PayloadSize = u8 where it >= 1
+
+test "a frame of rows of any size reads back" (number: u8, size: PayloadSize) {
   payload = List.filled_by(size, i => u8(i))
-  bytes = encode(number, payload)
-  expect decode(bytes) is some(found) and found.number == number and found.payload == payload
+  bytes = encode_rows(number, payload)
+  expect decode(bytes) is some(:rows(found_number, found_payload))
+    and found_number == number
+    and found_payload == payload
 }
 
 test "a frame that's cut short, too long or changed in one byte isn't sound" {
-  bytes = encode(7, List.filled(each(0, 1, 9), u8(0)))
+  bytes = each(encode_opening(7), encode_rows(7, [0]), encode_rows(7, List.filled(9, u8(0))))
   expect decode(bytes + [0]) is none
   for at in 0..bytes.size {
     expect decode(bytes[..at]) is none

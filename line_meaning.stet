@@ -33,6 +33,16 @@ pub spec fn payload_of(bytes: [u8]) -> [u8] {
   if bytes.size >= 4 { bytes[2..bytes.size - 2] } else { [] }
 }
 
+// Whether the bytes are a sound opening frame, for rows of this size.
+pub spec fn opens_line(bytes: [u8], row_size: Int) -> Bool {
+  is_sound(bytes) and payload_of(bytes).is_empty() and Int(bytes[1]) == row_size
+}
+
+// Whether the bytes are a sound frame of rows, with this number.
+pub spec fn carries_rows(bytes: [u8], number: u8) -> Bool {
+  is_sound(bytes) and not payload_of(bytes).is_empty() and bytes[1] == number
+}
+
 pub spec fn following(number: u8) -> u8 {
   if number == 255 { 0 } else { number + 1 }
 }

@@ -1,7 +1,7 @@
 // Laws about a packer and a printer together, which only proofs use.
 
 import ./frame
-import ./line_meaning { following, may_arrive_as, names }
+import ./line_meaning { may_arrive_as, names }
 import ./proofs/damage { damage_shows }
 import ./proofs/joining { all_or_nothing, joined_prints }
 import ./rowpack {
@@ -59,11 +59,11 @@ pub fn print_joined(logo: [u8], body: [u8], row_size: RowSize) -> List<u8>
 }
 
 // A frame that's lost, cut short or changed in one byte is never taken for a sound one.
-pub proof fn damage_is_caught(number: u8, payload: [u8], arrived: [u8]) {
-  require payload.size <= 255, may_arrive_as(frame.encode(number, payload), arrived)
-  claim (frame.decode(arrived) is not none) == (arrived == frame.encode(number, payload))
+pub proof fn damage_is_caught(sent: [u8], arrived: [u8]) {
+  require frame.decode(sent) is not none, may_arrive_as(sent, arrived)
+  claim (frame.decode(arrived) is not none) == (arrived == sent)
 
-  damage_shows(frame.encode(number, payload), arrived)
+  damage_shows(sent, arrived)
 }
 
 // Whether the printer has restarted since it last accepted this sender's opening frame.
@@ -82,7 +82,7 @@ pub spec fn are_linked(till: Sender, device: CheckedPrinter, paper: [u8], earlie
 
   if till.width() != device.width() { return false }
 
-  is_ahead = till.has_frame_out() and device.expected_number() == following(till.frame_number())
+  is_ahead = till.has_frame_out() and device.expected_number() == till.confirming_number()
   printed = if is_ahead { till.framed_dots() } else { till.confirmed_dots() }
   (is_ahead or device.expected_number() == till.frame_number())
     and paper == earlier + printed
@@ -227,8 +227,8 @@ pub fn exchange(
   prove if is_fair { are_linked(till, device, paper, earlier) }
   till.add(more) catch PartialRow(_) {}
   prove if is_fair { are_linked(till, device, paper, earlier) }
-  prove if may_arrive_as(turn.answer, heard) and names(heard, following(till.frame_number())) {
-    device.expected_number() == following(till.frame_number())
+  prove if may_arrive_as(turn.answer, heard) and names(heard, till.confirming_number()) {
+    device.expected_number() == till.confirming_number()
   }
 
   till.hear(heard) catch e { turn.was_out_of_step = e is OutOfStep(_) }

@@ -6,7 +6,7 @@ must only panic explicitly
 part proofs/sender
 
 import ./frame { CheckedRowSize }
-import ./line_meaning { following, is_sound, names, payload_of, says_out_of_step }
+import ./line_meaning { carries_rows, following, names, opens_line, payload_of, says_out_of_step }
 import ./meaning { sends_best }
 import ./packer { Packer, PartialRow }
 import ./proofs/fewest { no_header_beats, Pattern, pattern_of }
@@ -51,11 +51,10 @@ pub type Sender {
   // The last row that was put in a frame, which is empty if there's none.
   last_framed_row: List<u8> = [],
 
-  // Whether the empty frame that comes first has been confirmed.
-  is_open: Bool = false,
+  // The number of the frame of rows that's out, or else of the next one. It's none until the
+  // opening frame has been confirmed.
+  number: u8? = none,
 
-  // The number of the frame that's out, or else of the next one. The opening frame counts as 0.
-  number: u8 = 0,
   out: FrameOut? = none,
   given_rows: Size = 0,
   pub readonly confirmed_rows: Size = 0,
@@ -65,34 +64,42 @@ pub type Sender {
 }
   claim @packer.width() == @row_size and @packer.last_row() == @given.last_items(@row_size)
   claim @last_framed_row == @framed_dots().last_items(@row_size)
-  claim @is_open or (@number == 0 and @confirmed_rows == 0)
+  claim @number is not none or @confirmed_rows == 0
 
   // No row is lost. The confirmed ones come first, then the frame's, and then those that wait.
   claim @given.size == @given_rows * @row_size
   claim are_payloads(@waiting, @given, @row_size, @framed_rows(), @given_rows)
   claim if @out is some(out) {
-    is_sound(out.bytes)
-      and out.bytes[1] == (if @is_open { Int(@number) } else { @row_size })
-      and packs_rows(payload_of(out.bytes), @given, @row_size, @confirmed_rows, @framed_rows())
-      and (out.rows > 0) == @is_open
-      and out.misses < 8
+    out.misses < 8
+      and if @number is some(number) {
+        carries_rows(out.bytes, number)
+          and out.rows > 0
+          and packs_rows(payload_of(out.bytes), @given, @row_size, @confirmed_rows, @framed_rows())
+      } else {
+        opens_line(out.bytes, @row_size) and out.rows == 0
+      }
   }
 
 spec fn Sender.framed_rows(self) -> Int { @confirmed_rows + (@out?.rows else 0) }
 
 pub spec fn Sender.width(self) -> Int { @row_size }
-pub spec fn Sender.has_opened(self) -> Bool { @is_open }
+pub spec fn Sender.has_opened(self) -> Bool { @number is not none }
 pub spec fn Sender.has_frame_out(self) -> Bool { @out is not none }
-pub spec fn Sender.frame_number(self) -> u8 { @number }
+pub spec fn Sender.frame_number(self) -> u8? { @number }
 pub spec fn Sender.given_dots(self) -> [u8] { @given }
 pub spec fn Sender.confirmed_dots(self) -> [u8] { @given.first_items(@confirmed_rows * @row_size) }
+
+// The number in the answer that confirms the frame that's out.
+pub spec fn Sender.confirming_number(self) -> u8 {
+  if @number is some(number) { following(number) } else { 1 }
+}
 
 // The confirmed rows, and those of the frame that's out.
 pub spec fn Sender.framed_dots(self) -> [u8] { @given.first_items(@framed_rows() * @row_size) }
 
 pub fn Sender.new(row_size: CheckedRowSize) -> Sender {
   claim result.row_size == row_size and result.given.is_empty()
-  claim not result.is_open and result.out is none
+  claim not result.has_opened() and result.out is none
 
   Sender { row_size, packer: Packer.new(row_size) }
 }
@@ -129,7 +136,6 @@ pub fn Sender.add(edit self, dots: [u8]) fails PartialRow {
 // Whether the two differ only in the rows that are waiting.
 spec fn Sender.has_sent_same(self, other: Sender) -> Bool {
   @row_size == other.row_size
-    and @is_open == other.is_open
     and @number == other.number
     and identical(@out, other.out)
     and @confirmed_rows == other.confirmed_rows
@@ -174,7 +180,7 @@ fn Sender.add_row(edit self, row: [u8], edit packets: List<u8>) fails PartialRow
 pub fn Sender.frame(edit self) -> List<u8>? {
   claim terminates
   claim never panics
-  claim (result is none) == (@is_open and @confirmed_rows == @given_rows)
+  claim (result is none) == (@has_opened() and @confirmed_rows == @given_rows)
   claim if @out is some(out) { result == out.bytes } else { result is none }
   claim identical(self, Sender {
     ..old self,
@@ -190,9 +196,9 @@ pub fn Sender.frame(edit self) -> List<u8>? {
     confirmed = @confirmed_dots()
     dots = @framed_dots()[confirmed.size..]
     sends_best(payload_of(sent), dots, confirmed.last_items(@row_size), @row_size)
-      and payload_of(sent).is_empty() == not @is_open
+      and payload_of(sent).is_empty() == not @has_opened()
   } by {
-    if @out is some(last) {
+    if @has_opened() and @out is some(last) {
       rows_are_best(payload_of(last.bytes), @given, @row_size, @confirmed_rows, @framed_rows())
     }
   }
@@ -200,21 +206,24 @@ pub fn Sender.frame(edit self) -> List<u8>? {
   // A new frame has eight tries, and no room for the next row.
   claim if old @out is none and @out is some(out) {
     out.misses == 0
-      and (not @is_open
+      and (not @has_opened()
         or @framed_rows() == @given_rows
         or is_full(payload_of(out.bytes).size, @given, @row_size, @framed_rows()))
   }
 
   if @out is some(out) { return out.bytes }
 
-  var payload = Payload { packets: [], end: 0, last_row: [] }
-  if @is_open {
-    payload = try @waiting.pop_front()
-    prove holds_rows(payload, @given, @row_size, @confirmed_rows)
-    prove every i in 0..@waiting.size { @waiting[i] == (old @waiting)[i + 1] }
+  number = @number else {
+    opening = frame.encode_opening(u8(@row_size))
+    @out = FrameOut { bytes: opening, rows: 0 }
+    return opening
   }
 
-  bytes = frame.encode(if @is_open { @number } else { u8(@row_size) }, payload.packets)
+  payload = try @waiting.pop_front()
+  prove holds_rows(payload, @given, @row_size, @confirmed_rows)
+  prove every i in 0..@waiting.size { @waiting[i] == (old @waiting)[i + 1] }
+
+  bytes = frame.encode_rows(number, payload.packets)
   @out = FrameOut { bytes, rows: payload.end - @confirmed_rows }
   @last_framed_row = payload.last_row
   bytes
@@ -231,11 +240,10 @@ pub fn Sender.hear(edit self, answer: [u8]) fails NotConfirmed | OutOfStep {
   claim if fails OutOfStep { confirmed_rows } { confirmed_rows == @confirmed_rows }
   claim (fails OutOfStep(_)) == (old @out is not none and says_out_of_step(answer))
   claim if old @out is some(sent) {
-    if names(answer, following(old @number)) {
+    if names(answer, (old self).confirming_number()) {
       succeeds
-        and @is_open
         and @out is none
-        and @number == following(old @number)
+        and @number == (old self).confirming_number()
         and @confirmed_rows == old @confirmed_rows + sent.rows
     } else if says_out_of_step(answer) {
       identical(self, old self)
@@ -250,11 +258,10 @@ pub fn Sender.hear(edit self, answer: [u8]) fails NotConfirmed | OutOfStep {
   }
 
   edit out = @out else return
-  next = frame.number_after(@number)
+  next = if @number is some(number) { frame.number_after(number) } else { frame.first_number }
   if answer == frame.answer(next) {
     @confirmed_rows += out.rows
     @number = next
-    @is_open = true
     @out = none
   } else if answer == frame.out_of_step {
     fail OutOfStep { confirmed_rows: @confirmed_rows }

@@ -1,6 +1,6 @@
 fn opened(row_size: CheckedRowSize) -> Sender {
   var till = Sender(row_size)
-  expect till.frame() == frame.encode(u8(row_size), [])
+  expect till.frame() == frame.encode_opening(u8(row_size))
   till.hear([1, 0xfe])
   till
 }
@@ -19,11 +19,11 @@ test "a frame is filled when it's first asked for, and copies from the one befor
   var till = opened(2)
   till.add([1, 2])
   till.add([3, 4])
-  expect till.frame() == frame.encode(1, [0x81, 1, 2, 0x81, 3, 4])
+  expect till.frame() == frame.encode_rows(1, [0x81, 1, 2, 0x81, 3, 4])
   till.add([3, 4])
   till.hear([2, 0xfd])
   till.add([3, 4])
-  expect till.frame() == frame.encode(2, [0x01, 0x01])
+  expect till.frame() == frame.encode_rows(2, [0x01, 0x01])
   expect till.confirmed_rows == 2 and till.unconfirmed_rows() == 2
 }
 
@@ -32,12 +32,12 @@ test "answers are ignored while no frame is out" {
   till.add([5])
   till.hear([1, 0xfe])
   till.miss(20)
-  expect till.frame() == frame.encode(1, [])
+  expect till.frame() == frame.encode_opening(1)
 
   till.hear([1, 0xfe])
   till.hear([2, 0xfd])
   till.miss(20)
-  expect till.frame() == frame.encode(1, [0xc0, 5])
+  expect till.frame() == frame.encode_rows(1, [0xc0, 5])
   till.miss(7)
   expect till.confirmed_rows == 0 and till.unconfirmed_rows() == 1
 }
@@ -51,9 +51,9 @@ test "each frame has eight tries of its own, and eight more after each failure" 
 
   till.add([6])
   for _ in 0..3 {
-    expect till.frame() == frame.encode(2, [0xc0, 6])
+    expect till.frame() == frame.encode_rows(2, [0xc0, 6])
     till.miss(7)
-    expect till.frame() == frame.encode(2, [0xc0, 6])
+    expect till.frame() == frame.encode_rows(2, [0xc0, 6])
     expect till.hear([]) fails NotConfirmed { confirmed_rows: 1 }
   }
 
@@ -66,14 +66,14 @@ test "the opening frame can run out of tries too" {
   _ = till.frame()
   till.miss(7)
   expect till.hear([]) fails NotConfirmed { confirmed_rows: 0 }
-  expect till.frame() == frame.encode(1, [])
+  expect till.frame() == frame.encode_opening(1)
 }
 
 test "the opening frame can be out of step too" {
   var till = Sender(1)
   _ = till.frame()
   expect till.hear([0x3f, 0x3f, 0x3f]) fails OutOfStep { confirmed_rows: 0 }
-  expect till.frame() == frame.encode(1, [])
+  expect till.frame() == frame.encode_opening(1)
 }
 
 expect "{OutOfStep { confirmed_rows: 254 }}"
@@ -98,7 +98,7 @@ test "after cancelling, a row copies from the last one that stayed, confirmed or
   expect till.cancel() == 1
   till.add([1, 2])
   till.hear([2, 0xfd])
-  expect till.frame() == frame.encode(2, [0x01])
+  expect till.frame() == frame.encode_rows(2, [0x01])
 }
 
 test "after every row is taken back, the next has nothing to copy from" {
@@ -106,7 +106,7 @@ test "after every row is taken back, the next has nothing to copy from" {
   till.add([1, 2])
   expect till.cancel() == 1
   till.add([1, 2])
-  expect till.frame() == frame.encode(1, [0x81, 1, 2])
+  expect till.frame() == frame.encode_rows(1, [0x81, 1, 2])
 }
 
 test "cancelling while the opening frame is out takes back every row, and its answer still counts" {
@@ -126,5 +126,5 @@ test "cancelling leaves a frame's tries alone, and keeps it even after its eight
   expect till.cancel() == 0
   expect till.hear([]) fails NotConfirmed { confirmed_rows: 0 }
   expect till.cancel() == 0
-  expect till.frame() == frame.encode(1, [0xc0, 5])
+  expect till.frame() == frame.encode_rows(1, [0xc0, 5])
 }
