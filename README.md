@@ -251,7 +251,7 @@ You needn't read proofs/ to rely on the claims. If you change the packer or the 
 
 ## What's only tested
 - **Which of several equally short encodings is sent,** and so that packing a row at a time gives the very same bytes as packing all at once. Every pattern of up to seven bytes, drawn rows of up to 140, and receipts are compared byte for byte with a plain packer. So is one Packer that's given a mix of single rows and batches.
-- **That a sender's payloads are together the very bytes that `pack` gives,** which rests on the same choice. tests/noisy_line.tests compares them on drawn rows, with and without cancelling, and test/full_size.stet on a hundred thousand.
+- **That a sender's payloads are together the very bytes that `pack` gives,** which rests on the same choice. tests/line/noise.tests compares them on drawn rows, with and without cancelling, and test/full_size.stet on a hundred thousand.
 - **The real vector instructions.** test/real_vectors.stet compares them with a plain packer and a plain printer. Each printer gets several long streams in turn, which no packer would write, and some are cut or damaged. test/without_avx512.sh does the same without AVX-512. The AVX-512 versions are only tried on a processor that has it.
 - **The speed.** test/full_size.stet fails if a hundred thousand rows take more than five seconds to pack, to cross a checked line or to be given and cancelled, whole or a row at a time.
 - The wording of the failures' messages.

@@ -1,65 +1,9 @@
 // Both ends of a checked line together, in cases whose bytes were worked out by the owner.
 
-import codec
 import rowpack {
-  CheckedPrinter, CheckedRowSize, NotConfirmed, OutOfStep, PartialRow, Refused, Sender,
-  WrongRowSize,
+  CheckedPrinter, NotConfirmed, OutOfStep, PartialRow, Refused, Sender, WrongRowSize,
 }
-
-fn hex(text: Str) -> List<u8> { codec.from_hex(text.replace(" ", "")) else panic("not hex") }
-
-const a = hex("ff ff ff ff")
-const b = hex("80 18 18 01")
-const c = hex("55 55 55 55")
-const open = hex("00 04 5d 8b")
-const abb = hex("08 01 c3 ff 83 80 18 18 01 03 69 e0")
-const out_of_step = hex("3f 3f 3f")
-
-type Line { till: Sender, device: CheckedPrinter, paper: List<u8> = [] }
-
-// Returns the printer's answer to these bytes and a quiet.
-fn Line.deliver(edit self, bytes: [u8]) -> List<u8> {
-  @device.receive(bytes)
-  @device.quiet(edit @paper)
-}
-
-// One turn on a clean line. Returns the printer's answer.
-fn Line.turn(edit self) -> List<u8> {
-  frame = @till.frame() else panic("there's no frame to send")
-  answer = @deliver(frame)
-  @till.hear(answer)
-  answer
-}
-
-fn Line.new(row_size: CheckedRowSize = 4) -> Line {
-  Line { till: Sender(row_size), device: CheckedPrinter(row_size) }
-}
-
-table opening_frame(row_size: CheckedRowSize) -> List<u8> {
-  4    => open
-  48   => hex("00 30 2b 5c")
-  200  => hex("00 c8 45 4b")
-  250  => hex("00 fa 53 5a")
-  else => panic("no case has that row size")
-}
-
-// The sender has been given the dots, and its opening frame has been confirmed.
-fn opened(dots: [u8], row_size: CheckedRowSize = 4) -> Line {
-  var line = Line(row_size)
-  line.till.add(dots)
-  expect line.till.frame() == opening_frame(row_size)
-  expect line.turn() == hex("01 fe")
-  line
-}
-
-fn after_clean_line() -> Line {
-  var line = opened(a + b + b)
-  expect line.till.frame() == abb
-  for byte in abb { line.device.receive([byte]) }
-  expect line.device.quiet(edit line.paper) == hex("02 fd")
-  line.till.hear(hex("02 fd"))
-  line
-}
+import ./rig { a, abb, after_clean_line, b, c, hex, Line, open, opened, opening_frame, out_of_step }
 
 test "a clean line" {
   var line = after_clean_line()
@@ -105,8 +49,7 @@ test "full frames" {
   dots = List.filled(600 * 48, u8(0))
   var line = opened(dots, 48), progress = List<(Int, Int)>()
   while line.till.frame() is some(frame) {
-    answer = line.deliver(frame)
-    line.till.hear(answer)
+    _ = line.turn()
     progress.push((frame.size - 4, line.till.confirmed_rows))
   }
 
@@ -119,9 +62,7 @@ test "the widest rows, and numbers that wrap" {
   dots = List.filled_by(300 * 250, at => u8.wrap(at / 250 + at % 250))
   var line = opened(dots, 250), sent = List<(u8, List<u8>)>()
   while line.till.frame() is some(frame) {
-    answer = line.deliver(frame)
-    line.till.hear(answer)
-    sent.push((frame[1], answer))
+    sent.push((frame[1], line.turn()))
     expect frame.size == 258 and line.till.confirmed_rows == sent.size
   }
 
@@ -161,14 +102,13 @@ test "babble, and a till that restarts" {
   var line = after_clean_line()
   expect line.deliver(List.filled(1_000_000, u8(0xff))) == []
   expect line.paper == a + b + b
-  expect line.device.quiet(edit line.paper) == []
+  expect line.deliver([]) == []
 
   line.till = Sender(4)
   line.till.add(b)
   for (frame, answer) in [(open, "01 fe"), (hex("05 01 83 80 18 18 01 ac ca"), "02 fd")] {
     expect line.till.frame() == frame
-    expect line.deliver(frame) == hex(answer)
-    line.till.hear(hex(answer))
+    expect line.turn() == hex(answer)
   }
 
   expect line.paper == a + b + b + b
@@ -376,11 +316,10 @@ test "a till that makes a new sender whenever it's out of step prints the whole 
   dots = List.filled_by(6 * 250, at => u8.wrap(at / 250 + at % 250))
   var line = Line(250), turns = 0, senders = 1
   line.till.add(dots)
-  while line.till.frame() is some(frame) {
+  while line.till.frame() is not none {
     turns += 1
     if turns % 4 == 0 { line.device = CheckedPrinter(250) }
-    answer = line.deliver(frame)
-    line.till.hear(answer) catch OutOfStep(_) {
+    _ = line.turn() catch OutOfStep(_) {
       unconfirmed = dots.last_items(line.till.unconfirmed_rows() * 250)
       line.till = Sender(250)
       line.till.add(unconfirmed)
@@ -396,8 +335,7 @@ test "two senders that take turns print wrong dots and lose rows, and confirm th
   var line = Line(), other_till = Sender(4)
   for row in [a, b, a, c] {
     line.till.add(row)
-    while line.till.unconfirmed_rows() > 0 { _ = line.turn() }
-
+    line.send_all()
     swap(edit line.till, edit other_till)
   }
 
