@@ -1,21 +1,11 @@
 // The checked line's rules, on drawn rows and drawn damage, and the damage that it can't catch.
 
-import crc
 import random
-import rowpack {
-  CheckedPrinter, CheckedRowSize, NotConfirmed, OutOfStep, Refused, Sender, WrongRowSize,
-}
+import rowpack { CheckedPrinter, CheckedRowSize, NotConfirmed, OutOfStep, Sender, WrongRowSize }
 import ../../demo/noise
 import ../drawn { row_under }
-import ../plain
+import ./plain_line
 import ./rig { Line }
-
-const ccitt = crc.HighCrc.of(0x1021, 16)
-
-fn plain_frame(number: Int, payload: [u8]) -> List<u8> {
-  start = [u8(payload.size), u8(number % 256)] + payload
-  start + u16(ccitt.update_raw(0xffff, start)).be_bytes()
-}
 
 // How likely each kind of trouble is, at each point of a turn where it can happen.
 data Chances { damage: F64, cancel: F64 = 0.0, restart: F64 = 0.0 }
@@ -119,7 +109,7 @@ fn NoisyLine.send_receipt(edit self, cancel_chance: F64, edit rng: random.Rng) {
   payloads = @frames.map(frame => copy frame[2..frame.size - 2])
   expect payloads.join([]) == rowpack.pack(@given, row_size)
   for number, frame in @frames {
-    expect frame == plain_frame(if number == 0 { row_size } else { number }, payloads[number])
+    expect frame == plain_line.frame(if number == 0 { row_size } else { number }, payloads[number])
   }
 }
 
@@ -188,75 +178,22 @@ test "a sender of another row size has nothing printed or confirmed" (seed: u64)
 
 test "a damaged opening frame isn't confirmed, even where the printer already expects number 1" {
   var line = Line(2)
-  _ = line.deliver(plain_frame(2, []))
+  _ = line.deliver(plain_line.frame(2, []))
 
   line.till.add([1, 2, 1, 3])
   _ = line.till.frame()
   answer = line.deliver([0])
   line.till.hear(answer)
-  expect line.till.frame() == plain_frame(2, [])
+  expect line.till.frame() == plain_line.frame(2, [])
 
   line.send_all()
   expect line.paper == [1, 2, 1, 3] and line.till.confirmed_rows == 2
 }
 
-test "the checked printer does what a plain one does, whatever arrives" (seed: u64) {
-  var rng = random.new(seed)
-  row_size = rng.between(1, 4)
-  var device = CheckedPrinter(row_size), above = List<u8>(), carried = 0
-  var expected: Int? = none
-  for _ in 0..60 {
-    // These bytes often make whole rows, and often don't.
-    likely: [u8] = [0x00, 0xc0, u8(row_size - 1), u8(0xbf + row_size), u8(0xbf + row_size), 0x81]
-    payload = List.filled_by(rng.below(6), _ => likely[rng.below(likely.size)])
-    right_number = if payload.is_empty() { some(row_size) } else { expected }
-    off_by = if rng.chance(0.7) { 0 } else { [255, rng.below(256)][rng.below(2)] }
-    number = ((right_number else rng.below(2)) + off_by) % 256
-    sent = plain_frame(number, payload)
-    arrived = noise.carry(sent, 0.2, edit rng) + rng.bytes(if rng.chance(0.05) { 300 } else { 0 })
-
-    var wanted = plain.Printed { dots: [] }
-    is_wrong_size = arrived == sent and payload.is_empty() and number != row_size
-    if arrived == sent and number == right_number {
-      wanted = plain.print(payload, row_size, above)
-      if wanted.refusal is none {
-        above = wanted.dots.last_items(row_size)
-        expected = if payload.is_empty() { 1 } else { (number + 1) % 256 }
-      } else {
-        wanted.dots.clear()
-      }
-    }
-
-    var printed = plain.Printed { dots: [] }, sizes: (Int, Int)? = none
-    device.receive(arrived)
-    answer = device.quiet(edit printed.dots) catch e {
-      match e {
-        Refused(bad) => printed.refusal = (bad.reason.name, bad.offset)
-        WrongRowSize(bad) => sizes = (bad.sender_size, bad.printer_size)
-      }
-
-      []
-    }
-
-    is_answered = arrived == sent and wanted.refusal is none and not is_wrong_size
-    carried += arrived.size + answer.size
-    expect printed == wanted and device.bytes_on_line == carried
-    expect sizes == if is_wrong_size { (number, row_size) } else { none }
-    expect answer
-      == if not is_answered {
-        []
-      } else if expected is some(next) and (payload.is_empty() or (number + 1) % 256 == next) {
-        [u8(next), u8(255 - next)]
-      } else {
-        [0x3f, 0x3f, 0x3f]
-      }
-  }
-}
-
 // README.md warns of these.
 
 test "four flipped bits can get past a frame's check" {
-  var line = Line(3), frame = plain_frame(1, [0x82, 0, 0, 0])
+  var line = Line(3), frame = plain_line.frame(1, [0x82, 0, 0, 0])
   _ = line.turn()
 
   frame[3..6].copy_from([0x01, 0x10, 0x21])
