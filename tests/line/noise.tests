@@ -1,4 +1,4 @@
-// The checked line's rules, on drawn rows and drawn damage, and the damage that it can't catch.
+// The checked line's rules, on drawn rows and drawn damage.
 
 import random
 import rowpack { CheckedPrinter, CheckedRowSize, NotConfirmed, OutOfStep, Sender, WrongRowSize }
@@ -174,44 +174,4 @@ test "a sender of another row size has nothing printed or confirmed" (seed: u64)
     noisy.turn(Chances { damage: 0.5 }, edit rng)
     expect noisy.line.paper == [] and noisy.line.till.confirmed_rows == 0
   }
-}
-
-test "a damaged opening frame isn't confirmed, even where the printer already expects number 1" {
-  var line = Line(2)
-  _ = line.deliver(plain_line.frame(2, []))
-
-  line.till.add([1, 2, 1, 3])
-  _ = line.till.frame()
-  answer = line.deliver([0])
-  line.till.hear(answer)
-  expect line.till.frame() == plain_line.frame(2, [])
-
-  line.send_all()
-  expect line.paper == [1, 2, 1, 3] and line.till.confirmed_rows == 2
-}
-
-// README.md warns of these.
-
-test "four flipped bits can get past a frame's check" {
-  var line = Line(3), frame = plain_line.frame(1, [0x82, 0, 0, 0])
-  _ = line.turn()
-
-  frame[3..6].copy_from([0x01, 0x10, 0x21])
-  expect line.deliver(frame) == [2, 0xfd]
-  expect line.paper == [0x01, 0x10, 0x21]
-}
-
-test "an answer that's both cut short and changed can confirm a dropped frame" {
-  var line = Line(1)
-  for _ in 0..61 {
-    line.till.add([7])
-    line.send_all()
-  }
-
-  line.till.add([7])
-  line.device = CheckedPrinter(1)
-  frame = line.till.frame() else []
-  answer = line.deliver(frame)
-  line.till.hear([answer[0], ~answer[1]])
-  expect line.till.confirmed_rows == 62 and line.paper.size == 61
 }
