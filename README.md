@@ -210,7 +210,7 @@ These hold for every input and every width of row, in the vector code as well as
 
 **The checked line,** for rows of 1 to 250 bytes
 
-The rules about the paper are proved for one sender's turns, in a loop like the one above (proved.stet). They start afresh with each new sender, so they don't cover rows that are given again to one. They assume that:
+The rules about the paper are proved for one sender's turns, in a loop like the one above (line_proved.stet). They start afresh with each new sender, so they don't cover rows that are given again to one. They assume that:
 - Each frame and answer arrives intact, is lost, loses its end, or has one byte changed.
 - Each sending is followed by one quiet, and the sender hears that quiet's answer before it sends again. Late answers aren't covered.
 - No other sender uses the printer once this one has begun. It may have served others before, if the line has gone quiet since.

@@ -1,4 +1,7 @@
 // Laws about a sender and a checked printer together, which only proofs use.
+//
+// A Line is the two ends and the paper. Its methods are all that can happen to them, and each has
+// to preserve its claim. The laws that follow are README.md's promises, which names each one.
 
 import ./frame
 import ./line_meaning { may_arrive_as, names }
@@ -8,26 +11,37 @@ import ./rowpack {
   WrongRowSize,
 }
 
-// A frame that's lost, cut short or changed in one byte is never taken for a sound one.
-pub proof fn damage_is_caught(sent: [u8], arrived: [u8]) {
-  require frame.decode(sent) is not none, may_arrive_as(sent, arrived)
-  claim (frame.decode(arrived) is not none) == (arrived == sent)
+pub type Line {
+  till: Sender,
+  device: CheckedPrinter,
+  paper: List<u8>,
 
-  damage_shows(sent, arrived)
+  // What the paper held before this sender began.
+  earlier: List<u8>,
+
+  // Whether each frame and answer so far has arrived intact, lost, cut short or with one byte
+  // changed.
+  is_fair: ProofOnly<Bool> = proof_only(true),
+
+  // Whether the printer has restarted since this sender's opening frame was confirmed.
+  has_restarted: ProofOnly<Bool> = proof_only(false),
 }
+  claim if @is_fair { are_linked(@till, @device, @paper, @earlier, @has_restarted) }
 
-// Whether the printer has restarted since it last accepted this sender's opening frame.
-pub spec fn has_forgotten(device: CheckedPrinter, till: Sender) -> Bool {
-  till.has_opened() and device.expected_number() is none
-}
-
-// Whether the two ends of a checked line agree with each other and with the paper, which held
-// `earlier` before this sender began. The printer is a frame ahead when its answer hasn't got back.
-pub spec fn are_linked(till: Sender, device: CheckedPrinter, paper: [u8], earlier: [u8]) -> Bool {
+// Whether the two ends agree with each other and with the paper. The printer is a frame ahead when
+// its answer hasn't got back.
+spec fn are_linked(
+  till: Sender,
+  device: CheckedPrinter,
+  paper: [u8],
+  earlier: [u8],
+  has_restarted: Bool,
+) -> Bool {
   if not device.is_idle() { return false }
-  if not till.has_opened() { return paper == earlier }
-  if has_forgotten(device, till) {
-    return paper == earlier + till.confirmed_dots() or paper == earlier + till.framed_dots()
+  if not till.has_opened() { return paper == earlier and not has_restarted }
+  if has_restarted {
+    return device.expected_number() is none
+      and (paper == earlier + till.confirmed_dots() or paper == earlier + till.framed_dots())
   }
 
   if till.width() != device.width() { return false }
@@ -39,151 +53,33 @@ pub spec fn are_linked(till: Sender, device: CheckedPrinter, paper: [u8], earlie
     and (printed.is_empty() or device.last_row() == printed.last_items(till.width()))
 }
 
-// A sender whose row size isn't the printer's has no row printed or confirmed. It never opens the
-// line, so that's still so if the printer restarts.
-pub proof fn wrong_roll_prints_nothing(
-  till: Sender,
-  device: CheckedPrinter,
-  paper: [u8],
-  earlier: [u8],
-) {
-  require are_linked(till, device, paper, earlier), not has_forgotten(device, till)
-  require till.width() != device.width()
-  claim paper == earlier and till.confirmed_rows == 0 and not till.has_opened()
-}
-
-// While they're linked, the paper has gained exactly the first rows that the sender was given and
-// hasn't taken back, including every confirmed one. The next five laws say that they start linked,
-// and stay so.
-pub proof fn paper_is_right(till: Sender, device: CheckedPrinter, paper: [u8], earlier: [u8]) {
-  require are_linked(till, device, paper, earlier)
-
-  claim earlier.is_prefix_of(paper) and paper[earlier.size..].is_prefix_of(till.given_dots())
-  claim (paper.size - earlier.size) % till.width() == 0
-  claim paper.size - earlier.size >= till.confirmed_rows * till.width()
-}
+spec fn Line.has_right_roll(self) -> Bool { @till.width() == @device.width() }
 
 // The printer may have any row size, and be new or have been left after any quiet by another till.
-pub fn start_till(row_size: CheckedRowSize, device: CheckedPrinter, paper: [u8]) -> Sender {
+pub fn Line.new(row_size: CheckedRowSize, take device: CheckedPrinter, paper: [u8]) -> Line {
   proved require device.is_idle()
-  claim are_linked(result, device, paper, paper) and result.given_dots().is_empty()
-  claim not has_forgotten(device, result)
+  claim result.is_fair and not result.has_restarted
+  claim result.earlier == paper and result.till.given_dots().is_empty()
 
-  Sender.new(row_size)
+  Line { till: Sender.new(row_size), device, paper, earlier: paper }
 }
 
-pub fn give(edit till: Sender, dots: [u8], device: CheckedPrinter, paper: [u8], earlier: [u8]) {
-  proved require are_linked(till, device, paper, earlier)
-  claim are_linked(till, device, paper, earlier)
-  claim has_forgotten(device, till) == has_forgotten(device, old till)
-
-  till.add(dots) catch PartialRow(_) {}
+pub fn Line.give(edit self, dots: [u8]) {
+  @till.add(dots) catch PartialRow(_) {}
 }
 
-// Cancelling takes back the last rows given, just as many as it says, and none that has printed.
-pub fn cancel(edit till: Sender, device: CheckedPrinter, paper: [u8], earlier: [u8]) -> Size {
-  proved require are_linked(till, device, paper, earlier)
-
-  spec given = (old till).given_dots()
-  claim are_linked(till, device, paper, earlier)
-  claim has_forgotten(device, till) == has_forgotten(device, old till)
-  claim till.given_dots() == given[..given.size - result * till.width()]
-  claim paper.is_prefix_of(earlier + till.given_dots())
-
-  till.cancel()
-}
+pub fn Line.cancel(edit self) -> Size { @till.cancel() }
 
 // The printer may restart at any time, even with another roll. One that restarts just before a
 // quiet has lost that frame, and `hear` doesn't touch it, so this covers restarts within a turn.
-pub fn restart_printer(
-  till: Sender,
-  edit device: CheckedPrinter,
-  row_size: CheckedRowSize,
-  baud: Baud,
-  paper: [u8],
-  earlier: [u8],
-) {
-  proved require are_linked(till, device, paper, earlier)
-  claim are_linked(till, device, paper, earlier)
-  claim has_forgotten(device, till) == till.has_opened()
-
-  device = CheckedPrinter.new(row_size, baud)
+pub fn Line.restart_printer(edit self, row_size: CheckedRowSize, baud: Baud) {
+  @device = CheckedPrinter.new(row_size, baud)
+  @has_restarted = proof_only(@till.has_opened())
 }
 
-// One turn of the till's loop, in which the printer gets `arrived`, and the sender may cancel and
-// is given `more` dots before it hears `heard`. Returns none if there's no frame to send.
-pub fn exchange(
-  edit till: Sender,
-  edit device: CheckedPrinter,
-  arrived: [u8],
-  should_cancel: Bool,
-  more: [u8],
-  heard: [u8],
-  edit paper: List<u8>,
-  earlier: [u8],
-) -> Turn? {
-  proved require are_linked(till, device, paper, earlier)
-
-  claim if result is none {
-    are_linked(till, device, paper, earlier)
-      and has_forgotten(device, till) == has_forgotten(old device, old till)
-      and paper == earlier + till.given_dots()
-  }
-
-  claim till.width() == (old till).width() and device.width() == (old device).width()
-  claim if result is some(turn)
-      and may_arrive_as(turn.frame, arrived)
-      and may_arrive_as(turn.answer, heard) {
-    are_linked(till, device, paper, earlier)
-      and has_forgotten(device, till) == has_forgotten(old device, old till)
-      and (till.width() != device.width() or not turn.was_refused)
-      and (has_forgotten(old device, old till) or not turn.was_out_of_step)
-  }
-
-  // With the same row size and no restart, a turn with no damage always confirms its frame.
-  claim if result is some(turn)
-      and till.width() == device.width()
-      and not has_forgotten(old device, old till)
-      and arrived == turn.frame
-      and heard == turn.answer {
-    till.has_opened()
-      and not till.has_frame_out()
-      and (not (old till).has_opened() or till.confirmed_rows > old till.confirmed_rows)
-  }
-
-  // After a restart, such a turn always tells the till that it's out of step.
-  claim if result is some(turn)
-      and has_forgotten(old device, old till)
-      and arrived == turn.frame
-      and heard == turn.answer {
-    turn.was_out_of_step
-  }
-
-  var turn = Turn { frame: try till.frame() }
-  spec is_fair = may_arrive_as(turn.frame, arrived)
-  proof {
-    if is_fair { damage_shows(turn.frame, arrived) }
-  }
-
-  device.receive(arrived)
-  turn.answer = device.quiet(edit paper) catch _ {
-    turn.was_refused = true
-    []
-  }
-
-  prove if is_fair and till.width() == device.width() { not turn.was_refused }
-  prove if is_fair { are_linked(till, device, paper, earlier) }
-  if should_cancel { _ = till.cancel() }
-  prove if is_fair { are_linked(till, device, paper, earlier) }
-  till.add(more) catch PartialRow(_) {}
-  prove if is_fair { are_linked(till, device, paper, earlier) }
-  prove if may_arrive_as(turn.answer, heard) and names(heard, till.confirming_number()) {
-    device.expected_number() == till.confirming_number()
-  }
-
-  till.hear(heard) catch e { turn.was_out_of_step = e is OutOfStep(_) }
-  turn
-}
+// What happens in one turn. The printer gets `arrived`, and then the till may cancel, and gives
+// `more` dots, before its sender hears `heard`.
+pub data Events { arrived: List<u8>, should_cancel: Bool, more: List<u8>, heard: List<u8> }
 
 // What each end sent in one turn, and how each failed.
 pub data Turn {
@@ -193,9 +89,129 @@ pub data Turn {
   was_out_of_step: Bool = false,
 }
 
-// On a clean line, whatever either end has been through, a frame that the printer doesn't refuse is
-// confirmed, or else the till is told to make a new sender.
-pub fn clean_turn(edit till: Sender, edit device: CheckedPrinter, edit paper: List<u8>)
+spec fn Turn.is_fair(self, events: Events) -> Bool {
+  may_arrive_as(@frame, events.arrived) and may_arrive_as(@answer, events.heard)
+}
+
+spec fn Turn.is_clean(self, events: Events) -> Bool {
+  events.arrived == @frame and events.heard == @answer
+}
+
+// One turn of the till's loop. Returns none if there's no frame to send.
+pub fn Line.take_turn(edit self, events: Events) -> Turn? {
+  claim @is_fair
+    == (old @is_fair and if result is some(turn) { turn.is_fair(events) } else { true })
+  claim @till.width() == (old @till).width() and @device.width() == (old @device).width()
+
+  var turn = Turn { frame: try @till.frame() }
+  spec is_fair_so_far = @is_fair and may_arrive_as(turn.frame, events.arrived)
+  proof {
+    if is_fair_so_far { damage_shows(turn.frame, events.arrived) }
+  }
+
+  @device.receive(events.arrived)
+  turn.answer = @device.quiet(edit @paper) catch _ {
+    turn.was_refused = true
+    []
+  }
+
+  prove if is_fair_so_far and @till.width() == @device.width() { not turn.was_refused }
+  prove if is_fair_so_far and not @has_restarted { turn.answer.size <= 2 }
+  prove if is_fair_so_far { are_linked(@till, @device, @paper, @earlier, @has_restarted) }
+  if events.should_cancel { _ = @till.cancel() }
+  prove if is_fair_so_far { are_linked(@till, @device, @paper, @earlier, @has_restarted) }
+  @till.add(events.more) catch PartialRow(_) {}
+  prove if is_fair_so_far { are_linked(@till, @device, @paper, @earlier, @has_restarted) }
+  prove if is_fair_so_far
+      and may_arrive_as(turn.answer, events.heard)
+      and names(events.heard, @till.confirming_number()) {
+    @device.expected_number() == @till.confirming_number()
+  }
+
+  @till.hear(events.heard) catch e { turn.was_out_of_step = e is OutOfStep(_) }
+  @is_fair = proof_only(@is_fair and turn.is_fair(events))
+  turn
+}
+
+// The paper has gained exactly the first rows that the sender was given and hasn't taken back,
+// including every confirmed one.
+pub proof fn paper_is_right(line: Line) {
+  require line.is_fair
+
+  spec gained = line.paper.size - line.earlier.size
+  claim line.earlier.is_prefix_of(line.paper)
+    and line.paper[line.earlier.size..].is_prefix_of(line.till.given_dots())
+  claim gained % line.till.width() == 0 and gained >= line.till.confirmed_rows * line.till.width()
+}
+
+// When there's no frame left, the paper has every row.
+pub fn all_rows_print(edit line: Line, events: Events) -> Turn? {
+  proved require line.is_fair
+  claim if result is none { line.paper == line.earlier + line.till.given_dots() }
+
+  line.take_turn(events)
+}
+
+// Cancelling takes back the last rows given, just as many as it says, and none that has printed.
+pub fn cancelled_rows_never_printed(edit line: Line) -> Size {
+  proved require line.is_fair
+
+  spec given = (old line).till.given_dots()
+  claim line.till.given_dots() == given[..given.size - result * line.till.width()]
+  claim line.paper.is_prefix_of(line.earlier + line.till.given_dots())
+
+  line.cancel()
+}
+
+// A sender whose row size isn't the printer's has no row printed or confirmed. It never opens the
+// line, so that's still so if the printer restarts.
+pub proof fn wrong_roll_prints_nothing(line: Line) {
+  require line.is_fair, not line.has_restarted, not line.has_right_roll()
+  claim line.paper == line.earlier and line.till.confirmed_rows == 0 and not line.till.has_opened()
+}
+
+// A printer never refuses a frame from a sender of its own row size.
+pub fn right_roll_is_never_refused(edit line: Line, events: Events) -> Turn? {
+  proved require line.is_fair and line.has_right_roll()
+  claim if result is some(turn) and turn.is_fair(events) { not turn.was_refused }
+
+  line.take_turn(events)
+}
+
+// With the same row size and no restart, a turn with no damage always confirms its frame.
+pub fn clean_turn_confirms(edit line: Line, events: Events) -> Turn? {
+  proved require line.is_fair and line.has_right_roll() and not line.has_restarted
+  claim if result is some(turn) and turn.is_clean(events) {
+    line.till.has_opened()
+      and not line.till.has_frame_out()
+      and (not (old line).till.has_opened()
+        or line.till.confirmed_rows > old line.till.confirmed_rows)
+  }
+
+  line.take_turn(events)
+}
+
+// The till is never told that it's out of step unless the printer has restarted.
+pub fn in_step_until_restart(edit line: Line, events: Events) -> Turn? {
+  proved require line.is_fair and not line.has_restarted
+  claim if result is some(turn) and turn.is_fair(events) { not turn.was_out_of_step }
+
+  line.take_turn(events)
+}
+
+// After a restart, a turn with no damage always tells it so.
+pub fn restart_is_reported(edit line: Line, events: Events) -> Turn? {
+  proved require line.is_fair and line.has_restarted
+  claim if result is some(turn) and turn.is_clean(events) { turn.was_out_of_step }
+
+  line.take_turn(events)
+}
+
+// The last two laws need no Line, so they hold whatever either end has been through.
+
+// On a clean line, a frame that the printer doesn't refuse is confirmed, or else the till is told
+// to make a new sender.
+pub fn clean_turn_never_misses(edit till: Sender, edit device: CheckedPrinter, edit paper: List<u8>)
     fails NotConfirmed | OutOfStep | Refused | WrongRowSize {
   proved require device.is_idle()
   claim never fails NotConfirmed(_)
@@ -204,4 +220,12 @@ pub fn clean_turn(edit till: Sender, edit device: CheckedPrinter, edit paper: Li
   sent = till.frame() else return
   device.receive(sent)
   till.hear(device.quiet(edit paper))
+}
+
+// A frame that's lost, cut short or changed in one byte is never taken for a sound one.
+pub proof fn damage_is_caught(sent: [u8], arrived: [u8]) {
+  require frame.decode(sent) is not none, may_arrive_as(sent, arrived)
+  claim (frame.decode(arrived) is not none) == (arrived == sent)
+
+  damage_shows(sent, arrived)
 }
