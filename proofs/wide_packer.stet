@@ -1,4 +1,4 @@
-part of packer
+part of wide_packer
 
 // Whether `count` is the length of the longest copy at `at`.
 spec fn is_longest_copy(row: Pattern, at: Int, count: Int) -> Bool {
