@@ -17,8 +17,41 @@ import ./writing { margin }
 // With fewer rows than this, a batch takes longer to set up than it saves.
 const fewest_for_batch = 16
 
-// Packs one or more whole rows. `above` is the previous row, with padding, or is empty.
-pub fn pack<words>(dots: [u8], row_size: Size, edit above: List<u8>, edit stream: List<u8>) {
+pub type VectorPacker<words> {
+  pub readonly row_size: Size,
+
+  // The last row that was packed, padded to whole blocks and a margin, or empty if there's none.
+  above: List<u8> = [],
+} where blocks.fits<words>(row_size)
+  claim @above.is_empty() or @above.size == 64 * words + margin
+
+pub fn VectorPacker.new(row_size: Size) -> VectorPacker<words> {
+  require blocks.fits<words>(row_size)
+
+  VectorPacker { row_size }
+}
+
+pub spec fn VectorPacker.last_row(self) -> [u8] { @above.first_items(@row_size) }
+
+pub fn VectorPacker.rewind(edit self, row: [u8]) {
+  proved require row.is_empty() or row.size == @last_row().size
+
+  if row.is_empty() { @above.clear() } else { @above[..row.size].copy_from(row) }
+}
+
+// Packs one or more whole rows.
+pub inline fn VectorPacker.pack(edit self, dots: [u8], edit stream: List<u8>) {
+  proved require dots.size > 0 and dots.size % @row_size == 0
+
+  // A till that sends each row as it's drawn comes this way, so it's kept short.
+  if dots.size == @row_size and not @above.is_empty() {
+    return pack_row<words>(dots, edit @above, edit stream)
+  }
+
+  pack_rows<words>(dots, @row_size, edit @above, edit stream)
+}
+
+fn pack_rows<words>(dots: [u8], row_size: Size, edit above: List<u8>, edit stream: List<u8>) {
   require blocks.fits<words>(row_size)
   proved require dots.size > 0 and dots.size % row_size == 0
   proved require above.is_empty() or above.size == 64 * words + margin
@@ -70,7 +103,7 @@ pub fn pack<words>(dots: [u8], row_size: Size, edit above: List<u8>, edit stream
 }
 
 // An unchanged row needs no search, since a copy is both the cheapest packet and the longest.
-pub simd fn pack_row<words>(dots: [u8], edit above: [u8], edit stream: List<u8>) {
+simd fn pack_row<words>(dots: [u8], edit above: [u8], edit stream: List<u8>) {
   require blocks.fits<words>(dots.size), above.size == 64 * words + margin
 
   claim terminates

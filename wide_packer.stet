@@ -3,11 +3,74 @@
 part proofs/wide_packer
 
 import ./meaning { covered }
-import ./packet { Header, Kind }
+import ./packet { Header, Kind, RowSize }
 import ./proofs/fewest {
   at_most_two_each, less_costs_no_more, longest_copy_is_best, no_header_beats, Pattern, pattern_of,
 }
-import ./proofs/packing { add_packet, is_shortest, spells }
+import ./proofs/packing { add_packet, add_rows, is_shortest, packs, spells }
+
+pub type WidePacker {
+  pub readonly row_size: RowSize,
+
+  // The last row that was packed. It's empty until there is one.
+  above: List<u8> = [],
+
+  // Scratch space: at each position, the first header of the cheapest way to finish the row.
+  headers: List<u8> = [],
+
+  // Scratch space: how many bytes that way takes.
+  costs: List<Int> = [],
+}
+  claim @headers.size <= @row_size and @costs.size <= @row_size + 1
+  claim @above.is_empty() or @above.size == @row_size
+
+pub fn WidePacker.new(row_size: RowSize) -> WidePacker { WidePacker { row_size } }
+
+pub spec fn WidePacker.last_row(self) -> [u8] { @above }
+
+pub fn WidePacker.rewind(edit self, row: [u8]) {
+  proved require row.is_empty() or row.size == @last_row().size
+
+  if row.is_empty() { @above.clear() } else { @above.copy_from(row) }
+}
+
+// Packs one or more whole rows.
+pub fn WidePacker.pack(edit self, dots: [u8], edit stream: List<u8>) {
+  proved require dots.size > 0 and dots.size % @row_size == 0
+
+  claim terminates
+  claim never panics
+  claim (old stream).is_prefix_of(stream)
+    and packs(stream[old stream.size..], dots, old @above, @row_size)
+  claim @row_size == old @row_size and @above == dots[dots.size - @row_size..]
+
+  @headers.grow_to(@row_size, 0)
+  @costs.grow_to(@row_size + 1, 0)
+  spec var packed: [u8] = []
+  for start in 0..dots.size by @row_size {
+    invariant start % @row_size == 0 and start <= dots.size
+    invariant stream == old stream + packed and packs(packed, dots[..start], @above, @row_size)
+
+    row = dots[start..start + @row_size]
+    above = if start == 0 { @above[..] } else { dots[start - @row_size..start] }
+    spec before = stream.size
+    if row == above {
+      write_copy(row, edit stream)
+    } else {
+      choose_headers(row, above, edit @headers, edit @costs)
+      write_packets(row, proof_only(pattern_of(row, above)), @headers, edit stream)
+    }
+
+    proof {
+      add_rows(packed, stream[before..], dots, @above, @row_size, start, start + @row_size)
+    }
+
+    spec packed = packed + stream[before..]
+  }
+
+  @above.clear()
+  @above.extend(dots.last_items(@row_size))
+}
 
 // Works from the row's end to its start, and sets `costs[at]` to the fewest bytes that can encode
 // `row[at..]`, and `headers[at]` to the header that such an encoding begins with.
@@ -19,7 +82,7 @@ import ./proofs/packing { add_packet, is_shortest, spells }
 //   more byte in front. A tie goes to the short one, which has more room to grow. If the next
 //   position's is full, then each shorter one there lost to it by a byte or more, and so can't beat
 //   a new header here.
-pub fn choose_headers(row: [u8], above: [u8], edit headers: [u8], edit costs: [Int]) {
+fn choose_headers(row: [u8], above: [u8], edit headers: [u8], edit costs: [Int]) {
   require headers.size == row.size, costs.size == row.size + 1
 
   claim every at in 0..row.size { pattern_of(row, above).is_best(at, headers[at]) }
@@ -68,7 +131,7 @@ pub fn choose_headers(row: [u8], above: [u8], edit headers: [u8], edit costs: [I
 }
 
 // Follows the chosen headers from the row's start.
-pub fn write_packets(row: [u8], pattern: ProofOnly<Pattern>, headers: [u8], edit stream: List<u8>) {
+fn write_packets(row: [u8], pattern: ProofOnly<Pattern>, headers: [u8], edit stream: List<u8>) {
   require headers.size == row.size
   proved require pattern.size() == row.size
     and every at in 0..row.size { pattern.is_best(at, headers[at]) }
@@ -95,7 +158,7 @@ pub fn write_packets(row: [u8], pattern: ProofOnly<Pattern>, headers: [u8], edit
 
 // Most of a receipt's rows are the same as the one above. They need no search, since a copy is both
 // the cheapest packet and the longest.
-pub fn write_copy(row: [u8], edit stream: List<u8>) {
+fn write_copy(row: [u8], edit stream: List<u8>) {
   claim (old stream).is_prefix_of(stream)
     and is_shortest(stream[old stream.size..], row, pattern_of(row, row))
 
