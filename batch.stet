@@ -228,7 +228,7 @@ simd fn Changed.write(
     proof {
       row_at(batch, number, rows)
       add_copies(batch, packed[..size], done, number)
-      at_most_literals(batch.pattern(number))
+      at_most_literals(batch.pattern(number), 0)
     }
 
     blocks.store(edit packed, size, copies)

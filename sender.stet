@@ -9,7 +9,7 @@ import ./frame { CheckedRowSize }
 import ./line_meaning { carries_rows, following, names, opens_line, payload_of, says_out_of_step }
 import ./meaning { sends_best }
 import ./packer { Packer, PartialRow }
-import ./proofs/fewest { no_header_beats, Pattern, pattern_of }
+import ./proofs/fewest { at_most_literals, pattern_of }
 import ./proofs/packing { add_rows, packs, row_before }
 import ./proofs/round_trip { packed_is_best }
 

@@ -154,7 +154,7 @@ simd fn search_row<words>(
   // The payloads are taken from `above`, because that has a margin.
   start = stream.size
   stream.extend([u8(0); 65 * words + margin])
-  proof at_most_literals(pattern)
+  proof at_most_literals(pattern, 0)
   size = writing.write(packets, proof_only(pattern), above, dots.size, edit stream[start..], 0)
   stream.truncate(start + size)
 }

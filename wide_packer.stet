@@ -5,7 +5,7 @@ part proofs/wide_packer
 import ./meaning { covered }
 import ./packet { Header, Kind, RowSize }
 import ./proofs/fewest {
-  at_most_two_each, less_costs_no_more, longest_copy_is_best, no_header_beats, Pattern, pattern_of,
+  at_most_literals, less_costs_no_more, longest_copy_is_best, no_header_beats, Pattern, pattern_of,
 }
 import ./proofs/packing { add_packet, add_rows, is_shortest, packs, spells }
 
@@ -112,7 +112,7 @@ fn choose_headers(row: [u8], above: [u8], edit headers: [u8], edit costs: [Int])
     literal_count = if should_grow { literal_count + 1 } else { 1 }
 
     proof one_of_each_kind(pattern, at, copy_count, repeat_count, literal_count)
-    proof at_most_two_each(pattern, at)
+    proof at_most_literals(pattern, at)
     var best = Header { kind: :literal, count: literal_count }
     var cost = 1 + literal_count + costs[at + literal_count]
     if 2 + costs[at + repeat_count] <= cost {

@@ -131,17 +131,6 @@ pub proof fn longest_copy_is_best(row: Pattern, at: Int) {
   less_costs_no_more(row, at + covered(row.first_header(at)), at + count)
 }
 
-pub proof fn at_most_two_each(row: Pattern, at: Int) {
-  require 0 <= at <= row.size()
-  decreases row.size() - at
-  claim row.fewest(at) <= 2 * (row.size() - at)
-
-  if at < row.size() {
-    no_header_beats(row, at, 128)
-    at_most_two_each(row, at + 1)
-  }
-}
-
 // A packet is either a copy, which stops before a changed byte, or takes two bytes or more.
 pub proof fn copy_or_two(row: Pattern, at: Int, change: Int) {
   require 0 <= at <= change < row.size(), not row.is_same(change)
@@ -151,10 +140,15 @@ pub proof fn copy_or_two(row: Pattern, at: Int, change: Int) {
   less_costs_no_more(row, at + covered(header), if header < 128 { change } else { at + 64 })
 }
 
-pub proof fn at_most_literals(row: Pattern) {
-  require 1 <= row.size() <= 128
-  claim row.fewest(0) <= row.size() + if row.size() <= 64 { 1 } else { 2 }
+// The rest of a row can always be sent as literals, with a header for every 64 bytes.
+pub proof fn at_most_literals(row: Pattern, at: Int) {
+  require 0 <= at <= row.size()
+  decreases row.size() - at
+  claim row.fewest(at) <= row.size() - at + (row.size() - at + 63) / 64
 
-  no_header_beats(row, 0, u8(127 + min(row.size(), 64)))
-  if row.size() > 64 { no_header_beats(row, 64, u8(63 + row.size())) }
+  if at < row.size() {
+    count = min(row.size() - at, 64)
+    no_header_beats(row, at, u8(127 + count))
+    at_most_literals(row, at + count)
+  }
 }

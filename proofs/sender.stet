@@ -110,17 +110,5 @@ proof fn row_fits_frame(bytes: [u8], row: [u8], above: [u8]) {
   require 1 <= row.size <= 250, packs(bytes, row, above, row.size)
   claim 1 <= bytes.size <= 255
 
-  at_most_literals_from(pattern_of(row, above), 0)
-}
-
-proof fn at_most_literals_from(row: Pattern, at: Int) {
-  require 0 <= at <= row.size()
-  decreases row.size() - at
-  claim row.fewest(at) <= row.size() - at + (row.size() - at + 63) / 64
-
-  if at < row.size() {
-    count = min(row.size() - at, 64)
-    no_header_beats(row, at, u8(127 + count))
-    at_most_literals_from(row, at + count)
-  }
+  at_most_literals(pattern_of(row, above), 0)
 }
