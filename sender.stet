@@ -158,7 +158,7 @@ fn Sender.add_row(edit self, row: [u8], edit packets: List<u8>) fails PartialRow
   end = Size.of(@given_rows + 1) else count_is_full()
   if edit @waiting.last() is some(last) and last.packets.size + packets.size <= frame.max_payload {
     spec start = start_of(old @waiting, old @waiting.size - 1, (old self).framed_rows())
-    proof one_more_row(last.packets, packets, @given + row, @row_size, start, @given_rows)
+    proof add_row_to_payload(last.packets, packets, @given + row, @row_size, start, @given_rows)
     last.packets.extend(packets)
     last.end = end
     last.last_row.copy_from(row)

@@ -7,7 +7,7 @@ import ./packet { Header, Kind, RowSize }
 import ./proofs/fewest {
   at_most_literals, less_costs_no_more, longest_copy_is_best, no_header_beats, Pattern, pattern_of,
 }
-import ./proofs/packing { add_packet, add_rows, is_shortest, packs, spells }
+import ./proofs/packing { add_packet, add_rows, spells_in_fewest, packs, spells }
 
 pub type WidePacker {
   pub readonly row_size: RowSize,
@@ -136,7 +136,8 @@ fn write_packets(row: [u8], pattern: ProofOnly<Pattern>, headers: [u8], edit str
   proved require pattern.size() == row.size
     and every at in 0..row.size { pattern.is_best(at, headers[at]) }
 
-  claim (old stream).is_prefix_of(stream) and is_shortest(stream[old stream.size..], row, pattern)
+  claim (old stream).is_prefix_of(stream)
+    and spells_in_fewest(stream[old stream.size..], row, pattern)
 
   var at = 0
   spec var packed: [u8] = []
@@ -160,7 +161,7 @@ fn write_packets(row: [u8], pattern: ProofOnly<Pattern>, headers: [u8], edit str
 // the cheapest packet and the longest.
 fn write_copy(row: [u8], edit stream: List<u8>) {
   claim (old stream).is_prefix_of(stream)
-    and is_shortest(stream[old stream.size..], row, pattern_of(row, row))
+    and spells_in_fewest(stream[old stream.size..], row, pattern_of(row, row))
 
   spec pattern = pattern_of(row, row)
   spec var packed: [u8] = []

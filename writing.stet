@@ -9,7 +9,7 @@ import ./packet { Header, Kind }
 import ./plan { Plan }
 import ./proofs/fewest { no_header_beats, Pattern }
 import ./proofs/layout { Layout }
-import ./proofs/packing { add_packet, is_shortest, spells }
+import ./proofs/packing { add_packet, spells_in_fewest, spells }
 
 // Every packet moves this many bytes of the row, whatever it needs, and a long literal moves more.
 const piece = 32
@@ -37,7 +37,7 @@ pub inline fn write<words>(
   claim terminates
   claim never panics
   claim result == start + pattern.fewest(0) and out[..start] == (old out)[..start]
-  claim is_shortest(out[start..result], row[..row_size], pattern)
+  claim spells_in_fewest(out[start..result], row[..row_size], pattern)
 
   spec planned = packets.layout(0)
   spec dots = row[..row_size]
@@ -81,7 +81,7 @@ pub inline fn write<words>(
       header = headers[end] -% u8.wrap(from)
       length = Int(lengths[header])
       prove length == meaning.length(header)
-      proof next_packet(packed, planned, dots, pattern, from, end, header)
+      proof add_planned_packet(packed, planned, dots, pattern, from, end, header)
       spec packed = packed + ([header] + dots[from..from + length - 1])
       put_packet(header, row[from..from + margin], length, edit out, size)
       size += length

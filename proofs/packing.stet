@@ -43,7 +43,7 @@ pub proof fn add_packet(
   }
 }
 
-pub spec fn is_shortest(bytes: [u8], row: [u8], pattern: Pattern) -> Bool {
+pub spec fn spells_in_fewest(bytes: [u8], row: [u8], pattern: Pattern) -> Bool {
   spells(bytes, row, pattern, 0, row.size) and bytes.size == pattern.fewest(0)
 }
 
@@ -60,7 +60,7 @@ pub spec fn packs(bytes: [u8], dots: [u8], above: [u8], row_size: Int) -> Bool {
   row = dots[..row_size]
   size = pattern_of(row, above).fewest(0)
   size <= bytes.size
-    and is_shortest(bytes[..size], row, pattern_of(row, above))
+    and spells_in_fewest(bytes[..size], row, pattern_of(row, above))
     and packs(bytes[size..], dots[row_size..], row, row_size)
 }
 

@@ -1,6 +1,8 @@
 // Ties what the packers write to what meaning.stet says that a printer does with it.
 
-import ../meaning { all_dots, covered, is_valid, length, prints, row_dots, row_end, sends_best }
+import ../meaning {
+  all_dots, covered, is_shortest, is_valid, length, prints, row_dots, row_end, sends_best,
+}
 import ./fewest { no_header_beats, pattern_of }
 import ./packing { packs, spells }
 import ./reading { size_of_row }
@@ -15,7 +17,7 @@ pub proof fn packed_is_best(bytes: [u8], dots: [u8], above: [u8], row_size: Int)
   } else {
     prove every held: List<u8> {
       if held.size == row_size {
-        meaning.is_shortest(bytes, dots, held, false) and prints(bytes, dots, held, true)
+        is_shortest(bytes, dots, held, false) and prints(bytes, dots, held, true)
       }
     } by {
       reads_rows(bytes, 0, dots, above, held, true)
@@ -27,7 +29,7 @@ pub proof fn packed_is_best(bytes: [u8], dots: [u8], above: [u8], row_size: Int)
 
 proof fn is_best_under(bytes: [u8], dots: [u8], above: [u8], held: [u8]) {
   require held.size > 0, packs(bytes, dots, above, held.size), above.size == 0 or above == held
-  claim meaning.is_shortest(bytes, dots, held, above.size > 0)
+  claim is_shortest(bytes, dots, held, above.size > 0)
 
   reads_rows(bytes, 0, dots, above, held, above.size > 0)
   prove every other: List<u8> {

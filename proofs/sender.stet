@@ -71,7 +71,14 @@ proof fn later_rows_are_ignored(given: [u8], more: [u8], row_size: Int) {
   }
 }
 
-proof fn one_more_row(bytes: [u8], row: [u8], given: [u8], row_size: Int, from: Int, to: Int) {
+proof fn add_row_to_payload(
+  bytes: [u8],
+  row: [u8],
+  given: [u8],
+  row_size: Int,
+  from: Int,
+  to: Int,
+) {
   require packs_rows(bytes, given, row_size, from, to), packs_rows(row, given, row_size, to, to + 1)
   claim packs_rows(bytes + row, given, row_size, from, to + 1)
 

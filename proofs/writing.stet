@@ -48,7 +48,7 @@ proof fn header_fits(layout: Layout, row: Pattern, from: Int, last: Int, header:
   one_kind(layout, row, from, last)
 }
 
-proof fn next_packet(
+proof fn add_planned_packet(
   bytes: [u8],
   layout: Layout,
   row: [u8],
