@@ -119,11 +119,10 @@ inline fn break_literal<words>(
   parts_pair = row.same.within(row.joins).has(full - 1)
   closed = Marks<words, 1>.only(full - Int(parts_pair))
 
-  spec literal = LongLiteral { row: row.pattern(0), start, end }
-  proof long_literal.mended_is_best(literal)
-  prove closed.at(0, literal.mended().closed)
+  proof long_literal.mended_is_best(long)
+  prove closed.at(0, long.mended().closed)
   packets = plan.cheapest(row, closed)
-  proof best_layout(packets.layout(0), literal.mended(), literal.row)
+  proof best_layout(packets.layout(0), long.mended(), long.row)
   packets
 }
 
@@ -158,14 +157,13 @@ spec fn Run.in_row(self, row: Pattern) -> LongRepeat {
 const longest_repeat = Kind.repeat.max_count
 
 inline fn break_repeat<words>(row: Likeness<words, 1>, run: Run<words>) -> Plan<words, 1> {
-  spec given = run.in_row(row.pattern(0))
+  spec long = run.in_row(row.pattern(0))
 
-  proved require row.is_confined() and given.is_valid()
-  proved require run.is_next_open == given.plain().open(run.end)
-    and run.is_next_same == given.row.is_same(run.end)
+  proved require row.is_confined() and long.is_valid()
+  proved require run.is_next_open == long.plain().open(run.end)
+    and run.is_next_same == long.row.is_same(run.end)
   claim result.layout(0).is_best(row.pattern(0))
 
-  spec long = run.in_row(row.pattern(0))
   (start, end, first_change) = (run.start, run.end, run.changes.first())
   left_over = run.cost_from(start + longest_repeat)
 
@@ -202,14 +200,13 @@ inline fn with_breaks<words>(row: Likeness<words, 1>, a: Int, b: Int) -> Plan<wo
   parted = Likeness { ..row, joins: row.joins.without(breaks) }
   packets = plan.cheapest(parted, Marks<words, 1>.empty())
   proof {
-    mended = broken(row.pattern(0), a, b)
-    prove every at in 0..row.size { parted.pattern(0).joins[at] == mended.pattern.joins[at] } by {
+    prove every at in 0..row.size { parted.pattern(0).joins[at] == search.pattern.joins[at] } by {
       prove parted.joins.flags(0)[at] == (row.joins.flags(0)[at] and at + 1 != a and at + 1 != b)
     }
 
-    prove parted.search(0, -1) == mended
-    if is_best_search(mended, row.pattern(0)) {
-      best_layout(packets.layout(0), mended, row.pattern(0))
+    prove parted.search(0, -1) == search
+    if is_best_search(search, row.pattern(0)) {
+      best_layout(packets.layout(0), search, row.pattern(0))
     }
   }
 

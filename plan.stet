@@ -143,29 +143,28 @@ pub inline fn cheapest<words, rows>(
 
   claim every r in 0..rows { result.layout(r).follows(row.search(r, closed_at)) }
 
-  spec cut = position_of(closed)
   (same, joins) = (row.same, row.joins)
   different = same.others()
   joined = joins.after()
   two_same = same.within(same.before())
   prove every r in 0..rows {
     every at in 0..64 * words {
-      same.at(r, at) == row.search(r, cut).same(at)
-        and two_same.at(r, at) == row.search(r, cut).two_same(at)
+      same.at(r, at) == row.search(r, closed_at).same(at)
+        and two_same.at(r, at) == row.search(r, closed_at).two_same(at)
     }
   }
 
   prove every r in 0..rows {
     every at in 0..row.size {
-      joined.at(r, at) == row.search(r, cut).joined(at)
-        and joins.at(r, at) == row.search(r, cut).joined(at + 1)
+      joined.at(r, at) == row.search(r, closed_at).joined(at)
+        and joins.at(r, at) == row.search(r, closed_at).joined(at + 1)
     }
   }
 
   // These are the bytes from each run's first D to its end.
   changed = different.spread_right(joined)
   prove every r in 0..rows {
-    every at in -1..row.size { changed.at(r, at) == row.search(r, cut).changed(at) }
+    every at in -1..row.size { changed.at(r, at) == row.search(r, closed_at).changed(at) }
   }
 
   // A run of nothing but S opens at its end. A D that comes before a run can't join a copy.
@@ -178,8 +177,8 @@ pub inline fn cheapest<words, rows>(
 
   prove every r in 0..rows {
     every at in 0..row.size {
-      opens.at(r, at) == row.search(r, cut).opens(at)
-        and closes.at(r, at) == row.search(r, cut).closes(at)
+      opens.at(r, at) == row.search(r, closed_at).opens(at)
+        and closes.at(r, at) == row.search(r, closed_at).closes(at)
     }
   }
 
@@ -189,9 +188,9 @@ pub inline fn cheapest<words, rows>(
 
   open = opens.without(closed).spread_left(closes.plus(closed).others())
   prove every r in 0..rows {
-    every at in 0..64 * words + 1 { open.at(r, at) == row.search(r, cut).open(at) }
+    every at in 0..64 * words + 1 { open.at(r, at) == row.search(r, closed_at).open(at) }
   } by {
-    open_matches(row.search(r, cut), open.flags(r), 0)
+    open_matches(row.search(r, closed_at), open.flags(r), 0)
   }
 
   // The choices are then read from the left. A literal starts where a run's only D is its last
@@ -201,12 +200,12 @@ pub inline fn cheapest<words, rows>(
     .spread_right(open.without(two_same))
   prove every r in 0..rows {
     every at in 0..row.size {
-      literal.at(r, at) == row.search(r, cut).is_literal_after(at, literal.at(r, at - 1))
+      literal.at(r, at) == row.search(r, closed_at).is_literal_after(at, literal.at(r, at - 1))
     }
   }
 
   prove every r in 0..rows {
-    every at in -1..row.size { literal.at(r, at) == row.search(r, cut).literal(at) }
+    every at in -1..row.size { literal.at(r, at) == row.search(r, closed_at).literal(at) }
   }
 
   // Any other D is in a repeat, which goes to the run's end. It covers the S's before that D too,
@@ -216,12 +215,12 @@ pub inline fn cheapest<words, rows>(
   repeat = repeat_starts.spread_right(joined)
   prove every r in 0..rows {
     every at in 0..row.size {
-      repeat.at(r, at) == row.search(r, cut).is_repeat_after(at, repeat.at(r, at - 1))
+      repeat.at(r, at) == row.search(r, closed_at).is_repeat_after(at, repeat.at(r, at - 1))
     }
   }
 
   prove every r in 0..rows {
-    every at in -1..row.size { repeat.at(r, at) == row.search(r, cut).repeat(at) }
+    every at in -1..row.size { repeat.at(r, at) == row.search(r, closed_at).repeat(at) }
   }
 
   starts = repeat
@@ -231,12 +230,12 @@ pub inline fn cheapest<words, rows>(
     .plus(closed.within(literal))
     .plus_first()
   prove every r in 0..rows {
-    every at in 0..row.size { starts.at(r, at) == row.search(r, cut).starts(at) }
+    every at in 0..row.size { starts.at(r, at) == row.search(r, closed_at).starts(at) }
   }
 
   // A repeat starts just after the row.
   prove every r in 0..rows { not open.at(r, row.size) and not open.at(r, row.size + 1) } by {
-    unfold row.search(r, cut).open(row.size)
+    unfold row.search(r, closed_at).open(row.size)
   }
 
   prove if row.size < 64 * words {
