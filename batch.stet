@@ -101,10 +101,7 @@ simd fn Changed.find(edit self, dots: [u8], row_size: Size, rows: Size) {
     row = blocks.load_row<words>(window, 0)
     same = blocks.equal(row, above)
     joins = blocks.equal(row, blocks.load_row<words>(window, 1))
-    proof {
-      prove is_loaded(row, dots, start)
-      compared_row(batch, number, start, same.flags(0), joins.flags(0))
-    }
+    proof compared_row(batch, number, start, same.flags(0), joins.flags(0))
 
     above = row
 

@@ -364,8 +364,6 @@ pub inline fn Marks.first(self) -> Int {
 
   var at = 64 * words
   for w in reverse 0..words {
-    invariant every i in 64 * w..at { not @at(0, i) }
-
     at = if @bits[w][0] == 0 { at } else { 64 * w + @bits[w][0].trailing_zeros() }
   }
 

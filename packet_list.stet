@@ -68,7 +68,7 @@ pub simd fn PacketList.read(edit self, stream: [u8]) -> Size {
   // Every lane of `entry` says where the block's first header is.
   var count = 0, start = 0, entry = [u8(0); 64]
   while start + 64 <= min(stream.size, longest_stretch) {
-    invariant count == count_before(stream, start)
+    invariant count == count_before(stream, start)  // These packets begin in earlier blocks.
     invariant every k in 0..64 { entry[k] == offset_of(stream, count) - start }
 
     proof {

@@ -63,12 +63,10 @@ fn pack_rows<words>(dots: [u8], row_size: Size, edit above: List<u8>, edit strea
   claim above.size == 64 * words + margin and above[..row_size] == dots.last_items(row_size)
 
   spec last_row = above.first_items(row_size)
-  proof next_row(dots.size, row_size, 0)
   if above.is_empty() {
     // A first row can't copy, so it's given a row above that matches none of its bytes.
     above.grow_to(64 * words + margin, 0)
     for at in 0..row_size { above[at] = ~dots[at] }
-    prove every at in 0..row_size { above[at] != dots[at] }
   }
 
   spec first_above = above[..row_size]
@@ -85,6 +83,7 @@ fn pack_rows<words>(dots: [u8], row_size: Size, edit above: List<u8>, edit strea
   }
 
   while start < dots.size {
+    // `later` is the packets of the rows from the second up to `start`.
     invariant start % row_size == 0 and packs_later(later, dots, row_size, row_size, start)
     invariant stream == old stream + first + later
     invariant above.size == 64 * words + margin

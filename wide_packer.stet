@@ -100,7 +100,6 @@ fn choose_headers(row: [u8], above: [u8], edit headers: [u8], edit costs: [Int])
     invariant is_longest_repeat(pattern, at, repeat_count)
     invariant is_best_literal(pattern, at, literal_count)  // It's the shortest of those that tie.
 
-    proof grow_literal(pattern, at, literal_count)
     can_copy = above.get(at) == row[at]
     copy_count = if can_copy { min(copy_count + 1, Kind.above.max_count) } else { 0 }
 

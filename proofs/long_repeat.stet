@@ -283,9 +283,7 @@ proof fn literal_gains_nothing(long: LongRepeat) {
   } else if header >= 128 {
     less_costs_no_more(row, next, start + 65)
     rest_is_least(long, start + 65)
-  } else if next < start + 64 {
-    rest_is_least(long, next)
-  } else {
+  } else if next >= start + 64 {
     ends_changed(long.plain(), start, long.end)
     by_copy(search, start + 1, next)
     same_to_right(search, long.plain(), next)

@@ -300,7 +300,6 @@ pub proof fn same_to_left(a: Search, b: Search, at: Int, end: Int) {
   claim a.literal(at) == b.literal(at) and a.repeat(at) == b.repeat(at)
 
   unfold b.literal(at)
-  unfold a.repeat(at)
   if at >= 0 {
     same_to_left(a, b, at - 1, end)
     same_open(a, b, at, end)

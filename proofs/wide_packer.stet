@@ -22,15 +22,6 @@ spec fn is_best_literal(row: Pattern, at: Int, count: Int) -> Bool {
   }
 }
 
-proof fn grow_literal(row: Pattern, at: Int, count: Int) {
-  require 0 <= at < row.size(), is_best_literal(row, at + 1, count)
-
-  spec should_grow = count < 64 and count + row.fewest(at + 1 + count) < row.fewest(at + 1)
-  claim is_best_literal(row, at, if should_grow { count + 1 } else { 1 })
-
-  if count == 64 { no_header_beats(row, at + 1, 0xbf) }
-}
-
 proof fn one_of_each_kind(row: Pattern, at: Int, copies: Int, repeats: Int, literals: Int) {
   require 0 <= at < row.size(), is_longest_copy(row, at, copies)
   require is_longest_repeat(row, at, repeats), is_best_literal(row, at, literals)

@@ -74,7 +74,6 @@ proof fn add_planned_packet(
       last + 1,
     )
 
-  unfold is_written(bytes, layout, row, pattern, from)
   header_fits(layout, pattern, from, last, header)
   no_header_beats(pattern, from, header)
   packet = [header] + row[from..from + meaning.length(header) - 1]
