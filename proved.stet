@@ -1,6 +1,7 @@
 // Laws about a packer and a printer together, which only proofs use. Those of the checked line are
-// in line_proved.stet.
+// in line_proved.stet, which is imported here so that `stet add` copies it with the package.
 
+import ./line_proved
 import ./proofs/joining { all_or_nothing, joined_prints }
 import ./rowpack { pack, Packer, PartialRow, Printer, Refused, RowSize, unpack }
 
