@@ -1,7 +1,7 @@
 // Laws about a sender and a checked printer together, which only proofs use.
 //
 // A Line is the two ends and the paper. Its methods are all that can happen to them, and each has
-// to preserve its claim. The laws that follow are README.md's promises, which names each one.
+// to preserve its claim. Each law after those is a promise that README.md makes by its name.
 
 import ./frame
 import ./line_meaning { may_arrive_as, names }
